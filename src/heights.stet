@@ -6,12 +6,12 @@ pub const highest_feet = 30_000
 
 pub type Feet = Int where lowest_feet <= it <= highest_feet
 
-// A unit that a tile's heights may be in. Each is a whole number of microns, so converting is exact
-// until the final rounding.
-pub table Unit | microns: Int {
-  meters       | 1_000_000
-  decimeters   | 100_000
-  feet         | 304_800
+// A unit that a tile's heights may be in, and its code in the tile's header. Each is a whole number
+// of microns, so converting is exact until the final rounding.
+pub table Unit | code: u16 | microns: Int {
+  meters       | 0         | 1_000_000
+  decimeters   | 1         | 100_000
+  feet         | 2         | 304_800
 }
 
 // Rounds a height up to whole feet. Returns none if no land is that high or that low.

@@ -1,0 +1,14 @@
+// Places on the map, in whole meters east (x) and north (y) of its origin.
+
+// Far more than any map of the Earth needs. It lets a square around all the tiles fit in 32 bits.
+pub const max_coordinate = 100_000_000
+
+pub type Coordinate = Int where -max_coordinate <= it <= max_coordinate
+
+// A rectangle, which includes its west and south edges but not the other two.
+pub data Area { west: Int, south: Int, east: Int, north: Int }
+
+// Whether it has the square meter whose southwest corner is (x, y).
+pub spec fn Area.contains(self, x: Int, y: Int) -> Bool {
+  @west <= x < @east and @south <= y < @north
+}

@@ -1,0 +1,84 @@
+// Source tiles: grids of square cells, each of which has a height or is a hole. FORMATS.md has the
+// layout of their files.
+import crc
+import ./areas { Area, Coordinate }
+import ./heights { Unit }
+
+const magic = "ETL1"
+const header_size = 20
+const checksum_size = 4
+
+// The sample of a cell where nothing was measured. It's below every height.
+pub const hole: i16 = -32_768
+
+pub type Spacing = Int where 1 <= it <= 65_535
+
+pub type Tile {
+  pub readonly area: Area,
+  pub readonly spacing: Spacing,  // the side of a cell, in meters
+  pub readonly unit: Unit,
+  pub readonly rows: List<List<i16>>,  // from south to north, and each from west to east
+}
+  // The cells fill the area exactly.
+  claim @area.north == @area.south + @rows.size * @spacing
+  claim every row in @rows { @area.east == @area.west + row.size * @spacing }
+
+pub type Damage =
+  | not_a_tile
+  | wrong_size(expected: Int, actual: Int)
+  | wrong_checksum
+  | unknown_unit(Int)
+  | no_cells
+  | off_the_map
+  | impossible_height(row: Int, column: Int)
+
+Damage is Shown {
+  fn text(self) -> Text {
+    match self {
+      :not_a_tile => "it isn't an elevation tile"
+      :wrong_size(expected, actual) => "it should have {expected} bytes, but has {actual}"
+      :wrong_checksum => "it's damaged: its checksum is wrong"
+      :unknown_unit(code) => "its heights are in an unknown unit, {code}"
+      :no_cells => "its spacing, its rows and its columns must each be at least 1"
+      :off_the_map => "it reaches more than 100,000 km from the map's origin"
+      :impossible_height(row, column) =>
+        "the height in row {row}, column {column} isn't between -2,000 and 30,000 feet"
+    }
+  }
+}
+
+pub fn decode(file: [u8]) -> Tile fails Damage {
+  claim never panics
+
+  if file.size < header_size or not file.starts_with(magic) { fail :not_a_tile }
+  column_count = Int(file.load_le16(16))
+  row_count = Int(file.load_le16(18))
+  end = header_size + 2 * column_count * row_count
+  if file.size != end + checksum_size { fail :wrong_size(end + checksum_size, file.size) }
+  if file.load_le32(end) != crc.crc32(0, file[..end]) { fail :wrong_checksum }
+
+  unit_code = file.load_le16(4)
+  unit = Unit.all.first_where(each_unit => each_unit.code == unit_code)
+    else fail :unknown_unit(unit_code)
+  spacing = Spacing.of(file.load_le16(6)) else fail :no_cells
+  if column_count == 0 or row_count == 0 { fail :no_cells }
+
+  west = Coordinate.of(i32.wrap(file.load_le32(8))) else fail :off_the_map
+  south = Coordinate.of(i32.wrap(file.load_le32(12))) else fail :off_the_map
+  east = Coordinate.of(west + column_count * spacing) else fail :off_the_map
+  north = Coordinate.of(south + row_count * spacing) else fail :off_the_map
+
+  var rows = List<List<i16>>()
+  for row in 0..row_count {
+    start = header_size + 2 * column_count * row
+    samples = file[start..start + 2 * column_count].load_le16s(word => i16.wrap(word))
+    if samples.find_where(sample => sample != hole and unit.to_feet(sample) is none)
+        is some(column) {
+      fail :impossible_height(row, column)
+    }
+
+    rows.push(samples)
+  }
+
+  Tile { area: Area { west, south, east, north }, spacing, unit, rows }
+}
