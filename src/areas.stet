@@ -12,3 +12,16 @@ pub data Area { west: Int, south: Int, east: Int, north: Int }
 pub spec fn Area.contains(self, x: Int, y: Int) -> Bool {
   @west <= x < @east and @south <= y < @north
 }
+
+pub fn Area.is_empty(self) -> Bool { @west >= @east or @south >= @north }
+
+pub fn Area.intersection(self, other: Area) -> Area {
+  Area {
+    west: max(@west, other.west),
+    south: max(@south, other.south),
+    east: min(@east, other.east),
+    north: min(@north, other.north),
+  }
+}
+
+pub fn Area.overlaps(self, other: Area) -> Bool { not @intersection(other).is_empty() }

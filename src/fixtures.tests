@@ -1,6 +1,8 @@
-// Tiles for tests.
+// Tiles for tests, and a slow model of what they say about the ground.
 import crc
-import ./heights { Unit }
+import random
+import ./areas { Area }
+import ./heights { Ground, Unit }
 import ./tiles { Tile }
 
 // A tile as a test writes it down.
@@ -34,3 +36,60 @@ pub fn Sketch.file(self) -> List<u8> {
 }
 
 pub fn Sketch.tile(self) -> Tile { tiles.decode(@file()) }
+
+// A few small tiles within 60 m of the origin, which often overlap, leave gaps and have holes.
+pub fn random_sketches(seed: u64) -> List<Sketch> {
+  var rng = random.new(seed), sketches = List<Sketch>()
+  for _ in 0..1 + rng.below(4) {
+    column_count = 1 + rng.below(8)
+    has_holes = rng.below(2) == 0
+    height_range = [1, 3, 5000][rng.below(3)]
+    rows = List.filled_by(1 + rng.below(8), _ => List.filled_by(column_count, _ => {
+      if has_holes and rng.below(8) == 0 { tiles.hole } else { i16(rng.below(height_range) - 20) }
+    }))
+
+    sketches.push(Sketch {
+      west: rng.below(24) - 16,
+      south: rng.below(24) - 16,
+      spacing: 1 + rng.below(5),
+      unit: Unit.all[rng.below(3)],
+      rows,
+    })
+  }
+
+  sketches
+}
+
+// Describes an area by looking at each square meter of it in each tile.
+pub fn model_ground(sketches: [Sketch], area: Area) -> Ground {
+  var tops = List<Int>(), is_incomplete = false
+  for x in area.west..area.east {
+    for y in area.south..area.north {
+      var is_in_a_tile = false
+      for sketch in sketches {
+        row = sketch.rows.get((y - sketch.south).floor_div(sketch.spacing)) else continue
+        sample = row.get((x - sketch.west).floor_div(sketch.spacing)) else continue
+        is_in_a_tile = true
+        if sample == -32_768 {
+          is_incomplete = true
+        } else {
+          tops.push(model_feet(sample, sketch.unit))
+        }
+      }
+
+      if not is_in_a_tile { is_incomplete = true }
+    }
+  }
+
+  top = tops.max() else return Ground { is_incomplete }
+  Ground { top, is_incomplete }
+}
+
+// 381 meters are exactly 1,250 feet.
+fn model_feet(height: Int, unit: Unit) -> Int {
+  match unit {
+    :meters => (height * 1250 + 380).floor_div(381)
+    :decimeters => (height * 125 + 380).floor_div(381)
+    :feet => height
+  }
+}

@@ -2,7 +2,7 @@
 // layout of their files.
 import crc
 import ./areas { Area, Coordinate }
-import ./heights { Unit }
+import ./heights { Ground, Unit, reaches }
 
 const magic = "ETL1"
 const header_size = 20
@@ -81,4 +81,67 @@ pub fn decode(file: [u8]) -> Tile fails Damage {
   }
 
   Tile { area: Area { west, south, east, north }, spacing, unit, rows }
+}
+
+// Describes all the cells that `area` overlaps, however slightly.
+pub fn Tile.ground_in(self, area: Area) -> Ground {
+  claim every x: Int, y: Int {
+    if area.contains(x, y) { @is_respected_by(result, x, y) }
+  }
+
+  if not @area.overlaps(area) { return Ground {} }
+
+  cells = @cells_under(area)
+  (lowest, highest) = extremes(@rows, cells)
+  if highest == hole { return heights.unmeasured }
+
+  top = @unit.to_feet(highest) else panic("a tile's heights are checked as it's read")
+  Ground { top, is_incomplete: lowest == hole }
+}
+
+// Whether it's safe to give `ground` for the point (x, y), as far as this tile knows: it's no lower
+// than the cell there, or is incomplete if that cell is a hole.
+pub spec fn Tile.is_respected_by(self, ground: Ground, x: Int, y: Int) -> Bool {
+  if not @area.contains(x, y) { return true }
+  row = @rows.get((y - @area.south) / @spacing) else return false
+  sample = row.get((x - @area.west) / @spacing) else return false
+  if sample == hole {
+    ground.is_incomplete
+  } else {
+    ground.top is some(top) and reaches(top, sample, @unit)
+  }
+}
+
+// A rectangle of a tile's cells.
+data Cells { first_row: Size, last_row: Size, first_column: Size, last_column: Size }
+
+fn Tile.cells_under(self, area: Area) -> Cells {
+  require @area.overlaps(area)
+
+  overlap = @area.intersection(area)
+  Cells {
+    first_row: (overlap.south - @area.south) / @spacing,
+    last_row: (overlap.north - 1 - @area.south) / @spacing,
+    first_column: (overlap.west - @area.west) / @spacing,
+    last_column: (overlap.east - 1 - @area.west) / @spacing,
+  }
+}
+
+// Returns the lowest sample and the highest.
+fn extremes(rows: [List<i16>], cells: Cells) -> (i16, i16) {
+  claim every row in cells.first_row..=cells.last_row {
+    every column in cells.first_column..=cells.last_column {
+      row < rows.size and column < rows[row].size and result.0 <= rows[row][column] <= result.1
+    }
+  }
+
+  var lowest = i16.max_value(), highest = hole
+  for row in cells.first_row..cells.last_row + 1 {
+    for sample in rows[row][cells.first_column..cells.last_column + 1] {
+      lowest = min(lowest, sample)
+      highest = max(highest, sample)
+    }
+  }
+
+  (lowest, highest)
 }

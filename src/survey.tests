@@ -1,0 +1,39 @@
+import sim
+import ./fixtures { Sketch, model_ground, random_sketches }
+
+fn strip(west: Int, east: Int) -> Area { Area { west, south: 0, east, north: 10 } }
+
+test "one meter of a cell counts, but touching its edge doesn't" {
+  sources = [Sketch { rows: [[1, 900, tiles.hole]] }.tile()]
+  expect ground_in(sources, strip(0, 10)) == Ground { top: 1 }
+  expect ground_in(sources, strip(0, 11)) == Ground { top: 900 }
+  expect ground_in(sources, strip(19, 21)) == Ground { top: 900, is_incomplete: true }
+  expect ground_in(sources, strip(20, 30)) == heights.unmeasured
+}
+
+test "a gap of one meter between tiles is unmeasured ground" {
+  gap = each(0, 1)
+  sources = [Sketch { rows: [[1]] }.tile(), Sketch { west: 10 + gap, rows: [[2]] }.tile()]
+  expect ground_in(sources, strip(0, 20)) == Ground { top: 2, is_incomplete: gap == 1 }
+}
+
+test "overlapping tiles are compared in one unit" {
+  sources = [Sketch { rows: [[300]] }.tile(), Sketch { unit: :meters, rows: [[100]] }.tile()]
+  expect ground_in(sources, strip(0, 10)) == Ground { top: 329 }
+}
+
+test "a hole stays incomplete under another tile" {
+  sources = [Sketch { rows: [[tiles.hole]] }.tile(), Sketch { spacing: 90, rows: [[50]] }.tile()]
+  expect ground_in(sources, strip(0, 10)) == Ground { top: 50, is_incomplete: true }
+}
+
+test "matches a look at each square meter" (seed: u64) {
+  sketches = random_sketches(seed)
+  sources = sketches.map(sketch => sketch.tile())
+  for _ in 0..20 {
+    west = Sim.below(40) - 20
+    south = Sim.below(40) - 20
+    area = Area { west, south, east: west + Sim.below(20), north: south + Sim.below(20) }
+    expect ground_in(sources, area) == model_ground(sketches, area)
+  }
+}
