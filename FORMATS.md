@@ -17,3 +17,11 @@ Positions are whole meters east and north on one flat map, such as Alaska Albers
 | last | u32 | The checksum |
 
 A height stands for its whole cell, and -32768 marks a hole. Any other height has to come to between -2,000 and 30,000 feet, or the tile is refused. Messages count rows and columns from 0.
+
+## Routes
+
+A text file in UTF-8. A line `route NAME` begins a route, and is followed by at least two waypoints, each a line `EAST NORTH NAME`. A leg is the straight line from one waypoint to the next. Blank lines, and lines that begin with `#`, are ignored.
+
+    route Windy Pass
+    2000 9000 Lake strip
+    14000 11500 The forks

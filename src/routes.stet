@@ -1,0 +1,65 @@
+// Reads the pilot's routes. FORMATS.md has the layout of their file.
+import ./areas { Coordinate }
+
+pub data Waypoint { name: Text, x: Coordinate, y: Coordinate }
+pub data Route { name: Text, waypoints: List<Waypoint> }
+pub data Leg { from: Waypoint, to: Waypoint }
+
+pub fn Route.legs(self) -> List<Leg> {
+  var legs = List<Leg>()
+  for i in 1..@waypoints.size {
+    legs.push(Leg { from: @waypoints[i - 1], to: @waypoints[i] })
+  }
+
+  legs
+}
+
+pub table Problem   | message: Str {
+  route_expected    | "expected a line such as: route Rainy Pass"
+  waypoint_expected | "expected whole meters east and north and a name, such as: 1200 -3400 Rohn"
+  off_the_map       | "the waypoint is more than 100,000 km from the map's origin"
+  too_few_waypoints | "a route needs at least two waypoints"
+}
+
+pub data Mistake { line_number: Int, problem: Problem }
+
+Mistake is Shown {
+  fn text(self) -> Text { "line {@line_number}: {@problem.message}" }
+}
+
+pub fn parse(text: Str) -> List<Route> fails Mistake {
+  var routes = List<Route>(), heading_line_numbers = List<Int>()
+
+  // Some editors begin a file with a byte-order mark.
+  for index, whole_line in text.trim_prefix("\u{feff}").lines() {
+    line_number = index + 1
+    line = whole_line.trim()
+    if line.is_empty() or line.starts_with("#") { continue }
+
+    if line.words_n(2) is ["route", name] {
+      routes.push(Route { name, waypoints: [] })
+      heading_line_numbers.push(line_number)
+    } else {
+      edit route = routes.last() else fail Mistake { line_number, problem: :route_expected }
+      waypoint = parse_waypoint(line) catch problem { fail Mistake { line_number, problem } }
+      route.waypoints.push(waypoint)
+    }
+  }
+
+  if routes.is_empty() { fail Mistake { line_number: 1, problem: :route_expected } }
+  if routes.find_where(route => route.waypoints.size < 2) is some(short) {
+    fail Mistake { line_number: heading_line_numbers[short], problem: :too_few_waypoints }
+  }
+
+  routes
+}
+
+fn parse_waypoint(line: Str) -> Waypoint fails Problem {
+  [east, north, name] = line.words_n(3) else fail :waypoint_expected
+  Waypoint { name, x: parse_coordinate(east), y: parse_coordinate(north) }
+}
+
+fn parse_coordinate(word: Str) -> Coordinate fails Problem {
+  meters = word.to_int() else fail :waypoint_expected
+  Coordinate.of(meters) else fail :off_the_map
+}

@@ -1,0 +1,30 @@
+test "routes are read, past comments, blank lines and an editor's marks" {
+  text = "\u{feff}# Summer\r\nroute Rainy Pass\r\n  0 -5\tPuntilla Lake \r\n\r\n70 8 Strip #2\nroute Back\n1 1 A\n2 2 B"
+  [first, second] = parse(text) else panic("there are two routes")
+  expect first.name == "Rainy Pass" and second.name == "Back"
+  expect first.waypoints
+    == [Waypoint { name: "Puntilla Lake", x: 0, y: -5 }, Waypoint { name: "Strip #2", x: 70, y: 8 }]
+}
+
+test "each leg starts where the last one ended" {
+  legs = parse("route R\n0 0 A\n1 1 B\n2 2 C")[0].legs()
+  expect legs.map(leg => "{leg.from.name}{leg.to.name}") == ["AB", "BC"]
+}
+
+test "a mistake names its line" {
+  expect parse("") fails Mistake { line_number: 1, problem: :route_expected }
+  expect parse("\n0 0 A") fails Mistake { line_number: 2, problem: :route_expected }
+  expect parse("route R\n0 100000001 A") fails Mistake { line_number: 2, problem: :off_the_map }
+  expect parse("\nroute R\n0 0 A\nroute S\n0 0 A\n1 1 B") fails Mistake {
+    line_number: 2,
+    problem: :too_few_waypoints,
+  }
+}
+
+test "a line that isn't a waypoint is never skipped" {
+  line = each("0 0", "62.09 -152.73 Degrees", "0 north A", "route", "99999999999999999999 0 A")
+  expect parse("route R\n0 0 A\n{line}\n1 1 B") fails Mistake {
+    line_number: 3,
+    problem: :waypoint_expected,
+  }
+}
