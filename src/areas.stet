@@ -3,10 +3,11 @@
 // Far more than any map of the Earth needs. It lets a square around all the tiles fit in 32 bits.
 pub const max_coordinate = 100_000_000
 
-pub type Coordinate = Int where -max_coordinate <= it <= max_coordinate
+pub type Coordinate = i32 where -max_coordinate <= it <= max_coordinate
 
-// A rectangle, which includes its west and south edges but not the other two.
-pub data Area { west: Int, south: Int, east: Int, north: Int }
+// A rectangle, which includes its west and south edges but not the other two. There may be millions
+// of these in memory, so the fields are narrow.
+pub data Area { west: i32, south: i32, east: i32, north: i32 }
 
 // Whether it has the square meter whose southwest corner is (x, y).
 pub spec fn Area.contains(self, x: Int, y: Int) -> Bool {

@@ -82,7 +82,7 @@ pub fn model_ground(sketches: [Sketch], area: Area) -> Ground {
   }
 
   top = tops.max() else return Ground { is_incomplete }
-  Ground { top, is_incomplete }
+  Ground { top: i16(top), is_incomplete }
 }
 
 // 381 meters are exactly 1,250 feet.

@@ -4,7 +4,7 @@
 pub const lowest_feet = -2_000
 pub const highest_feet = 30_000
 
-pub type Feet = Int where lowest_feet <= it <= highest_feet
+pub type Feet = i16 where lowest_feet <= it <= highest_feet
 
 // A unit that a tile's heights may be in, and its code in the tile's header. Each is a whole number
 // of microns, so converting is exact until the final rounding.

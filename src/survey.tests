@@ -1,7 +1,7 @@
 import sim
 import ./fixtures { Sketch, model_ground, random_sketches }
 
-fn strip(west: Int, east: Int) -> Area { Area { west, south: 0, east, north: 10 } }
+fn strip(west: i32, east: i32) -> Area { Area { west, south: 0, east, north: 10 } }
 
 test "one meter of a cell counts, but touching its edge doesn't" {
   sources = [Sketch { rows: [[1, 900, tiles.hole]] }.tile()]
@@ -31,9 +31,9 @@ test "matches a look at each square meter" (seed: u64) {
   sketches = random_sketches(seed)
   sources = sketches.map(sketch => sketch.tile())
   for _ in 0..20 {
-    west = Sim.below(40) - 20
-    south = Sim.below(40) - 20
-    area = Area { west, south, east: west + Sim.below(20), north: south + Sim.below(20) }
+    west = i32(Sim.below(40)) - 20
+    south = i32(Sim.below(40)) - 20
+    area = Area { west, south, east: west + i32(Sim.below(20)), north: south + i32(Sim.below(20)) }
     expect ground_in(sources, area) == model_ground(sketches, area)
   }
 }
