@@ -26,3 +26,17 @@ pub fn Area.intersection(self, other: Area) -> Area {
 }
 
 pub fn Area.overlaps(self, other: Area) -> Bool { not @intersection(other).is_empty() }
+
+// 0 is the southwest, 1 the southeast, 2 the northwest and 3 the northeast.
+pub type Quadrant = Int where 0 <= it < 4
+
+pub fn Area.quarter(self, quadrant: Quadrant) -> Area {
+  (west, east) = half(@west, @east, is_upper: quadrant % 2 == 1)
+  (south, north) = half(@south, @north, is_upper: quadrant >= 2)
+  Area { west, south, east, north }
+}
+
+fn half(low: i32, high: i32, is_upper: Bool) -> (i32, i32) {
+  middle = i32((Int(low) + high).floor_div(2))
+  if is_upper { (middle, high) } else { (low, middle) }
+}

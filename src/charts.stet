@@ -1,0 +1,86 @@
+// A chart is what the handheld gets: a quadtree, in which each square is either one block of ground
+// or is split into four quarters.
+import ./areas { Area }
+import ./heights { Ground }
+import ./survey
+import ./tiles { Tile }
+
+pub data Node {
+  area: Area,
+  splits_before: u32,  // how many of the earlier nodes are split
+  block: Ground?,      // none if this node is split
+}
+
+pub fn Node.is_split(self) -> Bool { @block is none }
+
+// Where a split node's quarters are. The root comes first, and then each split adds four nodes.
+pub fn Node.first_quarter(self) -> Int { 1 + 4 * Int(@splits_before) }
+
+// The nodes are in breadth-first order.
+pub type Chart { pub readonly nodes: List<Node>, pub readonly split_count: u32 }
+  claim @nodes.size == 1 + 4 * @split_count
+  claim @split_count == @nodes.count(node => node.is_split())
+  claim every i in 0..@nodes.size {
+    @nodes[i].splits_before == @nodes[..i].count(node => node.is_split())
+  }
+  claim every i in 0..@nodes.size {
+    if @nodes[i].is_split() { has_its_quarters(@nodes, i) }
+  }
+
+spec fn has_its_quarters(nodes: [Node], i: Int) -> Bool {
+  node = nodes.get(i) else return false
+  first = node.first_quarter()
+  i < first
+    and first + 4 <= nodes.size
+    and every quadrant in 0..4 { nodes[first + quadrant].area == node.area.quarter(quadrant) }
+}
+
+pub spec fn Chart.is_safe_for(self, sources: [Tile]) -> Bool {
+  every node in @nodes {
+    if node.block is some(ground) { survey.is_safe_in(ground, sources, node.area) }
+  }
+}
+
+// Divides `bounds` by splitting each square that's in `splits`. Every block is surveyed straight
+// from the tiles, so no choice of splits can make the chart unsafe.
+pub fn Chart.new(sources: [Tile], bounds: Area, splits: Set<Area>) -> Chart {
+  claim result.is_safe_for(sources)
+  claim result.bounds() == bounds
+
+  var squares: List<Area> = [bounds], nodes = List<Node>(), split_count = u32(0)
+  while nodes.size < squares.size {
+    invariant nodes.size <= squares.size
+      and squares.size == 1 + 4 * split_count
+      and squares[0] == bounds
+    invariant split_count == nodes.count(node => node.is_split())
+    invariant every i in 0..nodes.size {
+      nodes[i].splits_before == nodes[..i].count(node => node.is_split())
+    }
+
+    invariant every i, node in nodes { node.area == squares[i] and i < node.first_quarter() }
+    invariant every node in nodes {
+      if node.block is some(ground) { survey.is_safe_in(ground, sources, node.area) }
+    }
+
+    invariant every node in nodes {
+      if node.is_split() {
+        node.first_quarter() + 4 <= squares.size and every quadrant in 0..4 {
+          squares[node.first_quarter() + quadrant] == node.area.quarter(quadrant)
+        }
+      }
+    }
+
+    area = squares[nodes.size]
+    if splits.has(area) {
+      nodes.push(Node { area, splits_before: split_count, block: none })
+      squares.extend([area.quarter(0), area.quarter(1), area.quarter(2), area.quarter(3)])
+      split_count += 1
+    } else {
+      nodes.push(Node { area, splits_before: split_count, block: survey.ground_in(sources, area) })
+    }
+  }
+
+  Chart { nodes, split_count }
+}
+
+pub fn Chart.bounds(self) -> Area { @nodes[0].area }
