@@ -40,3 +40,5 @@ fn half(low: i32, high: i32, is_upper: Bool) -> (i32, i32) {
   middle = i32((Int(low) + high).floor_div(2))
   if is_upper { (middle, high) } else { (low, middle) }
 }
+
+pub fn Area.encloses(self, other: Area) -> Bool { @intersection(other) == other }
