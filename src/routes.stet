@@ -1,5 +1,6 @@
 // Reads the pilot's routes. FORMATS.md has the layout of their file.
 import ./areas { Coordinate }
+import ./tracks { Point, Track }
 
 pub data Waypoint { name: Text, x: Coordinate, y: Coordinate }
 pub data Route { name: Text, waypoints: List<Waypoint> }
@@ -12,6 +13,10 @@ pub fn Route.legs(self) -> List<Leg> {
   }
 
   legs
+}
+
+pub fn Leg.track(self) -> Track {
+  Track { from: Point(@from.x, @from.y), to: Point(@to.x, @to.y) }
 }
 
 pub table Problem   | message: Str {

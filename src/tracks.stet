@@ -1,0 +1,84 @@
+// Straight lines over the map, and how far they pass from an area. Distances are in meters.
+import ./areas { Area }
+
+// Rounding errors are under a micron anywhere on the map. Allowing a millimeter for them means that
+// ground at the very edge of a corridor counts as inside it.
+const tolerance = 0.001
+
+pub data Point { x: F64, y: F64 }
+pub data Track { from: Point, to: Point }
+
+pub fn Point.new(x: Int, y: Int) -> Point { Point { x: F64(x), y: F64(y) } }
+
+fn Point.distance_to(self, other: Point) -> F64 {
+  ((other.x - @x) * (other.x - @x) + (other.y - @y) * (other.y - @y)).sqrt()
+}
+
+fn Point.nearest_in(self, area: Area) -> Point {
+  Point {
+    x: @x.clamp(F64(area.west), F64(area.east)),
+    y: @y.clamp(F64(area.south), F64(area.north)),
+  }
+}
+
+pub fn Track.length(self) -> F64 { @from.distance_to(@to) }
+
+// Returns the point that's this fraction of the way along.
+pub fn Track.point_at(self, fraction: F64) -> Point {
+  Point { x: @from.x + (@to.x - @from.x) * fraction, y: @from.y + (@to.y - @from.y) * fraction }
+}
+
+fn Track.nearest_to(self, point: Point) -> Point {
+  dx = @to.x - @from.x
+  dy = @to.y - @from.y
+  if dx == 0.0 and dy == 0.0 { return @from }
+
+  fraction = ((point.x - @from.x) * dx + (point.y - @from.y) * dy) / (dx * dx + dy * dy)
+  @point_at(fraction.clamp(0.0, 1.0))
+}
+
+// Returns the distance between the nearest points of the two, which is 0 if they meet.
+pub fn Track.distance_to(self, area: Area) -> F64 {
+  corners = [
+    Point(area.west, area.south),
+    Point(area.east, area.south),
+    Point(area.west, area.north),
+    Point(area.east, area.north),
+  ]
+
+  // They meet unless the track is wholly beyond one edge, or the area is wholly to one side of it.
+  is_beyond_an_edge = max(@from.x, @to.x) < F64(area.west)
+    or min(@from.x, @to.x) > F64(area.east)
+    or max(@from.y, @to.y) < F64(area.south)
+    or min(@from.y, @to.y) > F64(area.north)
+  is_to_one_side =
+    corners.all(corner => @side_of(corner) > 0.0) or corners.all(corner => @side_of(corner) < 0.0)
+  if not is_beyond_an_edge and not is_to_one_side { return 0.0 }
+
+  var distance =
+    min(@from.distance_to(@from.nearest_in(area)), @to.distance_to(@to.nearest_in(area)))
+  for corner in corners {
+    distance = min(distance, corner.distance_to(@nearest_to(corner)))
+  }
+
+  distance
+}
+
+// This is positive to the left of the track, and negative to the right.
+fn Track.side_of(self, point: Point) -> F64 {
+  (@to.x - @from.x) * (point.y - @from.y) - (@to.y - @from.y) * (point.x - @from.x)
+}
+
+// Whether ground at this distance from a track is in a corridor that extends `reach` all around it.
+pub fn is_in_corridor(distance: F64, reach: F64) -> Bool { distance <= reach + tolerance }
+
+// Whether the track's corridor takes in any ground outside the area.
+pub fn Track.corridor_leaves(self, area: Area, reach: F64) -> Bool {
+  [@from, @to].any(end => {
+    margin = min(
+      min(end.x - F64(area.west), F64(area.east) - end.x),
+      min(end.y - F64(area.south), F64(area.north) - end.y),
+    )
+    is_in_corridor(margin, reach)
+  })
+}
