@@ -14,6 +14,8 @@ pub spec fn Area.contains(self, x: Int, y: Int) -> Bool {
   @west <= x < @east and @south <= y < @north
 }
 
+pub fn Area.width(self) -> Int { Int(@east) - @west }
+
 pub fn Area.is_empty(self) -> Bool { @west >= @east or @south >= @north }
 
 pub fn Area.intersection(self, other: Area) -> Area {
@@ -35,6 +37,8 @@ pub fn Area.quarter(self, quadrant: Quadrant) -> Area {
   (south, north) = half(@south, @north, is_upper: quadrant >= 2)
   Area { west, south, east, north }
 }
+
+pub fn Area.quarters(self) -> [Area; 4] { [@quarter(0), @quarter(1), @quarter(2), @quarter(3)] }
 
 fn half(low: i32, high: i32, is_upper: Bool) -> (i32, i32) {
   middle = i32((Int(low) + high).floor_div(2))

@@ -73,7 +73,7 @@ pub fn Chart.new(sources: [Tile], bounds: Area, splits: Set<Area>) -> Chart {
     area = squares[nodes.size]
     if splits.has(area) {
       nodes.push(Node { area, splits_before: split_count, block: none })
-      squares.extend([area.quarter(0), area.quarter(1), area.quarter(2), area.quarter(3)])
+      squares.extend(area.quarters())
       split_count += 1
     } else {
       nodes.push(Node { area, splits_before: split_count, block: survey.ground_in(sources, area) })

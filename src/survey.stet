@@ -45,3 +45,24 @@ fn is_covered(sources: [Tile], area: Area) -> Bool {
     and is_covered(later, Area { ..done, south: area.south, north: done.south })
     and is_covered(later, Area { ..done, south: done.north, north: area.north })
 }
+
+// Whether smaller blocks could show more than this square does. They can't if its tiles have no
+// smaller cells, or if it's all alike, as a lake or a large hole is.
+pub fn has_finer_detail(sources: [Tile], square: Area) -> Bool {
+  var has_tile_edge = false
+  for tile in sources {
+    if not has_smaller_cells(tile, square) { continue }
+    if not tile.is_level_in(square) { return true }
+    if not tile.area.encloses(square) { has_tile_edge = true }
+  }
+
+  if not has_tile_edge { return false }
+
+  // Each tile is level, but the ground may still change where one of them ends.
+  whole = ground_in(sources, square)
+  sources.any(tile => has_smaller_cells(tile, square) and tile.ground_in(square) != whole)
+}
+
+fn has_smaller_cells(tile: Tile, square: Area) -> Bool {
+  tile.area.overlaps(square) and tile.spacing < square.width()
+}

@@ -37,3 +37,19 @@ test "matches a look at each square meter" (seed: u64) {
     expect ground_in(sources, area) == model_ground(sketches, area)
   }
 }
+
+test "a square has finer detail only where small cells differ" {
+  square = Area { west: 0, south: 0, east: 20, north: 20 }
+  lake = Sketch { rows: [[5], [5]] }.tile()
+  same_lake = Sketch { west: 10, rows: [[5], [5]] }.tile()
+  shore = Sketch { west: 10, rows: [[6], [6]] }.tile()
+  void = Sketch { rows: [[tiles.hole, tiles.hole], [tiles.hole, tiles.hole]] }.tile()
+  coarse = Sketch { west: -10, spacing: 20, rows: [[1, 2]] }.tile()
+
+  expect has_finer_detail([Sketch { rows: [[5, 5], [5, 6]] }.tile()], square)
+  expect has_finer_detail([lake, shore], square)
+  expect has_finer_detail([lake], square)
+  expect not has_finer_detail([lake, same_lake], square)
+  expect not has_finer_detail([void, coarse], square)
+  expect not has_finer_detail([], square)
+}

@@ -112,6 +112,17 @@ pub spec fn Tile.is_respected_by(self, ground: Ground, x: Int, y: Int) -> Bool {
   }
 }
 
+// Whether the cells that `area` overlaps all have one height, or are all holes.
+pub fn Tile.is_level_in(self, area: Area) -> Bool {
+  require @area.overlaps(area)
+
+  cells = @cells_under(area)
+  first = @rows[cells.first_row][cells.first_column]
+  @rows[cells.first_row..cells.last_row + 1].all(row => {
+    row[cells.first_column..cells.last_column + 1].all(sample => sample == first)
+  })
+}
+
 // A rectangle of a tile's cells.
 data Cells { first_row: Size, last_row: Size, first_column: Size, last_column: Size }
 
