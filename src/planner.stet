@@ -47,22 +47,50 @@ fn extent_of(sources: [Tile]) -> Area {
   extent
 }
 
-// Returns the squares to split.
+// Returns the squares to split: all that have detail to show in a corridor, and then as many others
+// as the budget has room for.
 pub fn choose_splits(sources: [Tile], bounds: Area, request: Request) -> Set<Area>
     fails OverBudget {
-  var splits = Set<Area>(), pending: List<Area> = [bounds]
-  while pending.pop() is some(square) {
-    if request.is_worth_splitting(sources, square)
-        and tracks.is_in_corridor(request.distance_to(square), request.reach) {
-      splits.add(square)
-      pending.extend(square.quarters())
-    }
+  claim if succeeds { chart_file.size_for(result.size) <= request.budget }
+
+  var splits = Set<Area>(), queue = Queue {}
+  queue.offer(bounds, sources, request)
+  while queue.in_corridor.pop() is some(square) {
+    splits.add(square)
+    for quarter in square.quarters() { queue.offer(quarter, sources, request) }
   }
 
   needed = chart_file.size_for(splits.size)
   if needed > request.budget { fail OverBudget { needed } }
 
+  while chart_file.size_for(splits.size + 1) <= request.budget {
+    Outlying { square, .. } = queue.outlying.pop(is_more_urgent) else break
+    splits.add(square)
+    for quarter in square.quarters() { queue.offer(quarter, sources, request) }
+  }
+
   splits
+}
+
+// The squares that are worth splitting, and haven't been split yet.
+type Queue { in_corridor: List<Area> = [], outlying: Heap<Outlying> = Heap() }
+
+// `remoteness` is how many of its own widths the square is from a corridor. Splitting the least
+// remote first makes blocks grow in proportion to their distance.
+data Outlying { square: Area, remoteness: F64 }
+
+fn is_more_urgent(a: Outlying, b: Outlying) -> Bool { a.remoteness < b.remoteness }
+
+fn Queue.offer(edit self, square: Area, sources: [Tile], request: Request) {
+  if not request.is_worth_splitting(sources, square) { return }
+
+  distance = request.distance_to(square)
+  if tracks.is_in_corridor(distance, request.reach) {
+    @in_corridor.push(square)
+  } else {
+    remoteness = (distance - request.reach) / F64(square.width())
+    @outlying.push(Outlying { square, remoteness }, is_more_urgent)
+  }
 }
 
 fn Request.is_worth_splitting(self, sources: [Tile], square: Area) -> Bool {

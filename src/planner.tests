@@ -38,3 +38,14 @@ test "the corridor keeps its cells, or the budget is refused" {
 test "asking for less detail takes less room" {
   expect block_widths(along_the_south(136, detail: 40)) == [40, 40, 80, 160, 320]
 }
+
+test "spare bytes go to the ground nearest the route" {
+  // There are 62 blocks outside the corridor. The 32 that are beside it are split first.
+  expect block_widths(along_the_south(696)) == [10, 10, 10, 10, 40, 80, 160, 320]
+  expect block_widths(along_the_south(908)) == [10, 10, 10, 10, 20, 20, 40, 40, 80, 80, 160, 160]
+  expect block_widths(along_the_south(each(1000, 2000, 4000))).is_sorted()
+}
+
+test "a large budget keeps every cell, and splits none of them" {
+  expect block_widths(along_the_south(Int.max_value())) == List.filled(64, 10)
+}
