@@ -43,15 +43,17 @@ pub spec fn Chart.is_safe_for(self, sources: [Tile]) -> Bool {
 
 // Divides `bounds` by splitting each square that's in `splits`. Every block is surveyed straight
 // from the tiles, so no choice of splits can make the chart unsafe.
-pub fn Chart.new(sources: [Tile], bounds: Area, splits: Set<Area>) -> Chart {
+pub fn Chart.new(sources: [Tile], bounds: Area, take splits: Set<Area>) -> Chart {
   claim result.is_safe_for(sources)
   claim result.bounds() == bounds
+  claim result.split_count <= (old splits).size
 
   var squares: List<Area> = [bounds], nodes = List<Node>(), split_count = u32(0)
   while nodes.size < squares.size {
     invariant nodes.size <= squares.size
       and squares.size == 1 + 4 * split_count
       and squares[0] == bounds
+    invariant split_count + splits.size == (old splits).size
     invariant split_count == nodes.count(node => node.is_split())
     invariant every i in 0..nodes.size {
       nodes[i].splits_before == nodes[..i].count(node => node.is_split())
@@ -71,7 +73,7 @@ pub fn Chart.new(sources: [Tile], bounds: Area, splits: Set<Area>) -> Chart {
     }
 
     area = squares[nodes.size]
-    if splits.has(area) {
+    if splits.swap_remove(area) {
       nodes.push(Node { area, splits_before: split_count, block: none })
       squares.extend(area.quarters())
       split_count += 1

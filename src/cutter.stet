@@ -1,0 +1,23 @@
+// The whole job, from tiles to the bytes of a file, and the promises that are made about them.
+import ./chart_file
+import ./charts { Chart }
+import ./handheld
+import ./planner { OverBudget, Request }
+import ./tiles { Tile }
+
+pub data Cut { chart: Chart, file: List<u8> }
+
+pub fn cut(sources: [Tile], request: Request) -> Cut fails OverBudget {
+  require not sources.is_empty()
+  claim if succeeds { result.file.size <= request.budget }
+  claim if succeeds { handheld.is_safe_everywhere(result.file, sources) }
+
+  // So a profile that's drawn from the chart shows what the handheld has.
+  claim if succeeds { chart_file.holds(result.file, result.chart) }
+
+  bounds = planner.bounds_around(sources)
+  chart = Chart(sources, bounds, planner.choose_splits(sources, bounds, request))
+  file = chart_file.encode(chart)
+  proof chart_file.lookups_are_safe(file, chart, sources)
+  Cut { chart, file }
+}

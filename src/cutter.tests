@@ -1,0 +1,100 @@
+// The proofs would accept a file that called everything high and incomplete. These tests show that
+// it's exact, and that the detail is where it should be.
+import sim
+import ./areas { Area }
+import ./fixtures { model_ground, random_sketches }
+import ./heights { Ground }
+import ./tracks { Point, Track }
+
+// Reads all of a file's blocks, with none of the writer's code.
+fn read_blocks(file: [u8]) -> List<(Area, Ground)> {
+  [west, south, east, north] = file[4..20].load_le32s(word => i32.wrap(word)) else never
+  var squares: List<Area> = [Area { west, south, east, north }], blocks = List<(Area, Ground)>()
+  var node = 0, at = 32 + 8 * Int(file.load_le32(20) / 8)
+  while node < squares.size {
+    square = squares[node]
+    if (file.load_le32(28 + node / 32 * 8) >> (node % 32)) & 1 == 1 {
+      half = (square.east - square.west) / 2
+      for y in [square.south, square.south + half] {
+        for x in [square.west, square.west + half] {
+          squares.push(Area { west: x, south: y, east: x + half, north: y + half })
+        }
+      }
+    } else {
+      word = file.load_le16(at)
+      top = if word & 0x7fff == 0 { none } else { heights.Feet.of(Int(word & 0x7fff) - 2001) }
+      blocks.push((square, Ground { top, is_incomplete: word >= 0x8000 }))
+      at += 2
+    }
+
+    node += 1
+  }
+
+  blocks
+}
+
+fn random_request() -> Request {
+  from = Point(Sim.below(60) - 30, Sim.below(60) - 30)
+  to = Point(Sim.below(60) - 30, Sim.below(60) - 30)
+  Request { tracks: [Track { from, to }], reach: F64(Sim.below(6)), detail: 1, budget: 0 }
+}
+
+// Returns the budget that a refusal asks for.
+fn least_budget(sources: [Tile], request: Request) -> Int {
+  _ = cut(sources, Request { ..request, budget: 0 }) catch refusal { return refusal.needed }
+  panic("no file is empty")
+}
+
+test "each block is exactly its highest point, and is incomplete only if it should be" (
+  seed: u64,
+  spare: u8,
+) {
+  sketches = random_sketches(seed)
+  sources = sketches.map(sketch => sketch.tile())
+  var request = random_request()
+  request.budget = least_budget(sources, request) + spare
+
+  for (square, ground) in read_blocks(cut(sources, request).file) {
+    expect ground == model_ground(sketches, square)
+  }
+}
+
+test "a refusal names the least budget that works" (seed: u64) {
+  sources = random_sketches(seed).map(sketch => sketch.tile())
+  request = random_request()
+  needed = least_budget(sources, request)
+
+  expect cut(sources, Request { ..request, budget: needed }).file.size == needed
+  expect cut(sources, Request { ..request, budget: needed - 1 }) fails OverBudget { .. }
+}
+
+test "in the corridor, a block is wider than a tile's cells only if they're all alike" (seed: u64) {
+  sketches = random_sketches(seed)
+  sources = sketches.map(sketch => sketch.tile())
+  var request = random_request()
+  request.tracks.append(random_request().tracks)
+  request.budget = least_budget(sources, request)
+
+  for (square, _) in read_blocks(cut(sources, request).file) {
+    if request.tracks.all(track => track.distance_to(square) > request.reach) { continue }
+    for i, tile in sources {
+      if square.width() <= tile.spacing { continue }
+      overlap = square.intersection(tile.area)
+      whole = model_ground([sketches[i]], overlap)
+      for x in overlap.west..overlap.east {
+        for y in overlap.south..overlap.north {
+          expect model_ground([sketches[i]], Area { west: x, south: y, east: x + 1, north: y + 1 })
+            == whole
+        }
+      }
+    }
+  }
+}
+
+test "the order of the tiles doesn't matter" (seed: u64) {
+  sources = random_sketches(seed).map(sketch => sketch.tile())
+  var request = random_request()
+  request.budget = least_budget(sources, request) + 100
+
+  expect cut(sources, request).file == cut(sources.reversed(), request).file
+}
