@@ -1,0 +1,67 @@
+import sim
+import ./areas { Area }
+import ./cutter
+import ./fixtures { Sketch, model_ground, random_sketches }
+import ./planner { Request }
+import ./tracks { Point }
+import ./tiles
+
+fn fly(sketches: [Sketch], track: Track, reach: F64, step: F64, detail: Int = 1) -> List<Stretch> {
+  request = Request { tracks: [track], reach, detail, budget: 100_000 }
+  profile(cutter.cut(sketches.map(sketch => sketch.tile()), request).chart, track, reach, step)
+}
+
+const valley = Sketch { rows: [[90, 90, 90, 95], [1, 2, tiles.hole, 4], [80, 80, 80, 80]] }
+const up_the_valley = Track { from: Point(7, 15), to: Point(33, 15) }
+
+test "each stretch has the highest ground on it, and the last may be short" {
+  expect fly([valley], up_the_valley, 0.0, 12.0) == [
+    Stretch { start: 0.0, end: 12.0, ground: Ground { top: 2 } },
+    Stretch { start: 12.0, end: 24.0, ground: Ground { top: 4, is_incomplete: true } },
+    Stretch { start: 24.0, end: 26.0, ground: Ground { top: 4 } },
+  ]
+}
+
+test "a corridor that just reaches the valley's walls includes them" {
+  expect fly([valley], up_the_valley, 4.99, 100.0)[0].ground.top == 4
+  expect fly([valley], up_the_valley, 5.0, 100.0)[0].ground.top == 95
+}
+
+test "a leg that goes nowhere has one stretch" {
+  expect fly([valley], Track { from: Point(5, 15), to: Point(5, 15) }, 0.0, 10.0)
+    == [Stretch { start: 0.0, end: 0.0, ground: Ground { top: 1 } }]
+}
+
+test "ground beyond the chart is unmeasured" {
+  stretches = fly([valley], Track { from: Point(35, 15), to: Point(55, 15) }, 0.0, 10.0)
+  expect stretches.map(stretch => stretch.ground)
+    == [Ground { top: 4, is_incomplete: true }, heights.unmeasured]
+}
+
+test "no stretch is lower, or better measured, than the tiles in its corridor" (seed: u64) {
+  sketches = random_sketches(seed)
+  from = Point(Sim.below(40) - 20, Sim.below(40) - 20)
+  heading = F64(Sim.below(360)).to_radians()
+  length = F64(Sim.below(30))
+  to = Point { x: from.x + length * heading.sin(), y: from.y + length * heading.cos() }
+  reach = F64(Sim.below(5))
+
+  for stretch in fly(sketches, Track { from, to }, reach, F64(1 + Sim.below(9)), 1 + Sim.below(8)) {
+    for tenth in 0..=10 {
+      flown = stretch.start + (stretch.end - stretch.start) * F64(tenth) / 10.0
+      for degrees in 0..360 by 30 {
+        bearing = F64(degrees).to_radians()
+        x = from.x + flown * heading.sin() + reach * bearing.sin()
+        y = from.y + flown * heading.cos() + reach * bearing.cos()
+        below = model_ground(sketches, square_meter_at(x, y))
+        expect stretch.ground.merged(below) == stretch.ground
+      }
+    }
+  }
+}
+
+fn square_meter_at(x: F64, y: F64) -> Area {
+  west = i32(x.floor().to_int() else never)
+  south = i32(y.floor().to_int() else never)
+  Area { west, south, east: west + 1, north: south + 1 }
+}
