@@ -84,7 +84,7 @@ fn is_more_urgent(a: Outlying, b: Outlying) -> Bool { a.remoteness < b.remotenes
 fn Queue.offer(edit self, square: Area, sources: [Tile], request: Request) {
   if not request.is_worth_splitting(sources, square) { return }
 
-  distance = request.distance_to(square)
+  distance = tracks.nearest_distance(request.tracks, square)
   if tracks.is_in_corridor(distance, request.reach) {
     @in_corridor.push(square)
   } else {
@@ -95,11 +95,4 @@ fn Queue.offer(edit self, square: Area, sources: [Tile], request: Request) {
 
 fn Request.is_worth_splitting(self, sources: [Tile], square: Area) -> Bool {
   square.width() > @detail and survey.has_finer_detail(sources, square)
-}
-
-// Returns the distance from the nearest track.
-fn Request.distance_to(self, square: Area) -> F64 {
-  var nearest = F64.infinity()
-  for track in @tracks { nearest = min(nearest, track.distance_to(square)) }
-  nearest
 }

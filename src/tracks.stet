@@ -47,10 +47,7 @@ pub fn Track.distance_to(self, area: Area) -> F64 {
   ]
 
   // They meet unless the track is wholly beyond one edge, or the area is wholly to one side of it.
-  is_beyond_an_edge = max(@from.x, @to.x) < F64(area.west)
-    or min(@from.x, @to.x) > F64(area.east)
-    or max(@from.y, @to.y) < F64(area.south)
-    or min(@from.y, @to.y) > F64(area.north)
+  is_beyond_an_edge = @gap_to(area) > 0.0
   is_to_one_side =
     corners.all(corner => @side_of(corner) > 0.0) or corners.all(corner => @side_of(corner) < 0.0)
   if not is_beyond_an_edge and not is_to_one_side { return 0.0 }
@@ -62,6 +59,26 @@ pub fn Track.distance_to(self, area: Area) -> F64 {
   }
 
   distance
+}
+
+// Returns how far the whole track is beyond one of the area's edges, which is negative if it isn't.
+// That's quick to find, and is never more than the distance between them.
+fn Track.gap_to(self, area: Area) -> F64 {
+  max(
+    max(F64(area.west) - max(@from.x, @to.x), min(@from.x, @to.x) - F64(area.east)),
+    max(F64(area.south) - max(@from.y, @to.y), min(@from.y, @to.y) - F64(area.north)),
+  )
+}
+
+// Returns the distance from the area to the nearest of the tracks.
+pub fn nearest_distance(tracks: [Track], area: Area) -> F64 {
+  likeliest = tracks.min_by(track => track.gap_to(area)) else return F64.infinity()
+  var nearest = likeliest.distance_to(area)
+  for track in tracks {
+    if track.gap_to(area) < nearest { nearest = min(nearest, track.distance_to(area)) }
+  }
+
+  nearest
 }
 
 // This is positive to the left of the track, and negative to the right.

@@ -33,3 +33,10 @@ test "the distance matches a walk along the track" (from_x: i8, from_y: i8, to_x
   // No track here is longer than 361 m, so the walk comes within 0.1 m of every point on it.
   expect (track(from_x, from_y, to_x, to_y).distance_to(square) - nearest).abs() < 0.1
 }
+
+test "skipping distant tracks doesn't change which is nearest" (ends: List<(i8, i8, i8, i8)>) {
+  legs = ends.map(end => track(end.0, end.1, end.2, end.3))
+  var nearest = F64.infinity()
+  for leg in legs { nearest = min(nearest, leg.distance_to(square)) }
+  expect nearest_distance(legs, square) == nearest
+}
