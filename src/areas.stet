@@ -38,8 +38,6 @@ pub fn Area.quarter(self, quadrant: Quadrant) -> Area {
   Area { west, south, east, north }
 }
 
-pub fn Area.quarters(self) -> [Area; 4] { [@quarter(0), @quarter(1), @quarter(2), @quarter(3)] }
-
 fn half(low: i32, high: i32, is_upper: Bool) -> (i32, i32) {
   middle = i32((Int(low) + high).floor_div(2))
   if is_upper { (middle, high) } else { (low, middle) }

@@ -2,7 +2,7 @@
 // or is split into four quarters.
 import ./areas { Area }
 import ./heights { Ground }
-import ./survey
+import ./survey { Site }
 import ./tiles { Tile }
 
 pub data Node {
@@ -48,37 +48,39 @@ pub fn Chart.new(sources: [Tile], bounds: Area, take splits: Set<Area>) -> Chart
   claim result.bounds() == bounds
   claim result.split_count <= (old splits).size
 
-  var squares: List<Area> = [bounds], nodes = List<Node>(), split_count = u32(0)
-  while nodes.size < squares.size {
-    invariant nodes.size <= squares.size
-      and squares.size == 1 + 4 * split_count
-      and squares[0] == bounds
+  var sites: List<Site> = [Site(sources, bounds)], nodes = List<Node>(), split_count = u32(0)
+  while nodes.size < sites.size {
+    invariant nodes.size <= sites.size
+      and sites.size == 1 + 4 * split_count
+      and sites[0].area == bounds
+    invariant every queued in sites { queued.misses_no_tile(sources) }
     invariant split_count + splits.size == (old splits).size
     invariant split_count == nodes.count(node => node.is_split())
     invariant every i in 0..nodes.size {
       nodes[i].splits_before == nodes[..i].count(node => node.is_split())
     }
 
-    invariant every i, node in nodes { node.area == squares[i] and i < node.first_quarter() }
+    invariant every i, node in nodes { node.area == sites[i].area and i < node.first_quarter() }
     invariant every node in nodes {
       if node.block is some(ground) { survey.is_safe_in(ground, sources, node.area) }
     }
 
     invariant every node in nodes {
       if node.is_split() {
-        node.first_quarter() + 4 <= squares.size and every quadrant in 0..4 {
-          squares[node.first_quarter() + quadrant] == node.area.quarter(quadrant)
+        node.first_quarter() + 4 <= sites.size and every quadrant in 0..4 {
+          sites[node.first_quarter() + quadrant].area == node.area.quarter(quadrant)
         }
       }
     }
 
-    area = squares[nodes.size]
+    site = sites[nodes.size]
+    area = site.area
     if splits.swap_remove(area) {
       nodes.push(Node { area, splits_before: split_count, block: none })
-      squares.extend(area.quarters())
+      sites.extend(site.quarters(sources))
       split_count += 1
     } else {
-      nodes.push(Node { area, splits_before: split_count, block: survey.ground_in(sources, area) })
+      nodes.push(Node { area, splits_before: split_count, block: site.ground(sources) })
     }
   }
 

@@ -1,7 +1,7 @@
 // Decides where a chart gets detail. It chooses only the squares, and never their heights.
 import ./areas { Area }
 import ./chart_file
-import ./survey
+import ./survey { Site }
 import ./tiles { Tile }
 import ./tracks { Track }
 
@@ -54,45 +54,43 @@ pub fn choose_splits(sources: [Tile], bounds: Area, request: Request) -> Set<Are
   claim if succeeds { chart_file.size_for(result.size) <= request.budget }
 
   var splits = Set<Area>(), queue = Queue {}
-  queue.offer(bounds, sources, request)
-  while queue.in_corridor.pop() is some(square) {
-    splits.add(square)
-    for quarter in square.quarters() { queue.offer(quarter, sources, request) }
+  queue.offer(Site(sources, bounds), sources, request)
+  while queue.in_corridor.pop() is some(site) {
+    splits.add(site.area)
+    for quarter in site.quarters(sources) { queue.offer(quarter, sources, request) }
   }
 
   needed = chart_file.size_for(splits.size)
   if needed > request.budget { fail OverBudget { needed } }
 
   while chart_file.size_for(splits.size + 1) <= request.budget {
-    Outlying { square, .. } = queue.outlying.pop(is_more_urgent) else break
-    splits.add(square)
-    for quarter in square.quarters() { queue.offer(quarter, sources, request) }
+    Outlying { site, .. } = queue.outlying.pop(is_more_urgent) else break
+    splits.add(site.area)
+    for quarter in site.quarters(sources) { queue.offer(quarter, sources, request) }
   }
 
   splits
 }
 
 // The squares that are worth splitting, and haven't been split yet.
-type Queue { in_corridor: List<Area> = [], outlying: Heap<Outlying> = Heap() }
+type Queue { in_corridor: List<Site> = [], outlying: Heap<Outlying> = Heap() }
 
 // `remoteness` is how many of its own widths the square is from a corridor. Splitting the least
 // remote first makes blocks grow in proportion to their distance.
-data Outlying { square: Area, remoteness: F64 }
+data Outlying { site: Site, remoteness: F64 }
 
 fn is_more_urgent(a: Outlying, b: Outlying) -> Bool { a.remoteness < b.remoteness }
 
-fn Queue.offer(edit self, square: Area, sources: [Tile], request: Request) {
-  if not request.is_worth_splitting(sources, square) { return }
+fn Queue.offer(edit self, site: Site, sources: [Tile], request: Request) {
+  square = site.area
+  if square.width() <= request.detail { return }
+  if not survey.has_finer_detail(site.tiles(sources), square) { return }
 
   distance = tracks.nearest_distance(request.tracks, square)
   if tracks.is_in_corridor(distance, request.reach) {
-    @in_corridor.push(square)
+    @in_corridor.push(site)
   } else {
     remoteness = (distance - request.reach) / F64(square.width())
-    @outlying.push(Outlying { square, remoteness }, is_more_urgent)
+    @outlying.push(Outlying { site, remoteness }, is_more_urgent)
   }
-}
-
-fn Request.is_worth_splitting(self, sources: [Tile], square: Area) -> Bool {
-  square.width() > @detail and survey.has_finer_detail(sources, square)
 }

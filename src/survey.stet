@@ -1,5 +1,5 @@
 // What a set of tiles says about an area. They may overlap, leave gaps and differ in spacing.
-import ./areas { Area }
+import ./areas { Area, Quadrant }
 import ./heights { Ground }
 import ./tiles { Tile }
 
@@ -65,4 +65,42 @@ pub fn has_finer_detail(sources: [Tile], square: Area) -> Bool {
 
 fn has_smaller_cells(tile: Tile, square: Area) -> Bool {
   tile.area.overlaps(square) and tile.spacing < square.width()
+}
+
+// A square, and a run of the tiles that includes all those that overlap it. Most small squares are
+// inside one tile, so this saves searching all the tiles for each of them.
+pub data Site { area: Area, first_tile: u32, end_tile: u32 }
+
+pub spec fn Site.misses_no_tile(self, sources: [Tile]) -> Bool {
+  @first_tile <= @end_tile <= sources.size and every i, tile in sources {
+    if tile.area.overlaps(@area) { @first_tile <= i < @end_tile }
+  }
+}
+
+pub fn Site.new(sources: [Tile], area: Area) -> Site {
+  Site { area, first_tile: 0, end_tile: u32(sources.size) }
+}
+
+pub fn Site.tiles(self, sources: [Tile]) -> [Tile] { sources[@first_tile..@end_tile] }
+
+pub fn Site.ground(self, sources: [Tile]) -> Ground {
+  proved require @misses_no_tile(sources)
+  claim is_safe_in(result, sources, @area)
+
+  ground_in(@tiles(sources), @area)
+}
+
+pub fn Site.quarters(self, sources: [Tile]) -> [Site; 4] {
+  [@quarter(sources, 0), @quarter(sources, 1), @quarter(sources, 2), @quarter(sources, 3)]
+}
+
+fn Site.quarter(self, sources: [Tile], quadrant: Quadrant) -> Site {
+  claim result.area == @area.quarter(quadrant)
+  claim if @misses_no_tile(sources) { result.misses_no_tile(sources) }
+
+  area = @area.quarter(quadrant)
+  var first_tile = @first_tile, end_tile = @end_tile
+  while first_tile < end_tile and not sources[first_tile].area.overlaps(area) { first_tile += 1 }
+  while first_tile < end_tile and not sources[end_tile - 1].area.overlaps(area) { end_tile -= 1 }
+  Site { area, first_tile, end_tile }
 }
