@@ -1,0 +1,41 @@
+#!/usr/bin/env python3
+"""Runs the built program on a lot of ground, and at the limits of the formats."""
+import os
+import pathlib
+import subprocess
+import sys
+
+sys.dont_write_bytecode = True
+sys.path.insert(0, str(pathlib.Path(__file__).resolve().parent.parent / "demo"))
+from make_tiles import FEET, write_tile
+
+
+def cut(tiles, waypoints, budget, *options):
+    """Returns the last line of the profile."""
+    pathlib.Path("routes").write_text("route R\n" + "".join(f"{x} {y} W\n" for x, y in waypoints))
+    command = [os.environ["PROGRAM"], *tiles, "-r", "routes", "-b", str(budget), "-o", "chart"]
+    output = subprocess.run([*command, *options], check=True, stdout=subprocess.PIPE, text=True)
+    assert os.path.getsize("chart") <= budget
+    return output.stdout.splitlines()[-1]
+
+
+# A spire that's one meter wide isn't lost among 26 million cells in 400 tiles.
+rows = [[(row * column) % 997 for column in range(256)] for row in range(256)]
+tiles = [f"{number}.tile" for number in range(400)]
+for number, name in enumerate(tiles):
+    write_tile(name, FEET, 30, number % 20 * 7680, number // 20 * 7680, rows)
+
+write_tile("spire", FEET, 1, 70_001, 70_801, [[9000]])
+diagonal = [(5000, 5000), (150_000, 150_000)]
+assert cut(tiles, diagonal, 2_000_000) == "Highest: 996 ft."
+assert cut([*tiles, "spire"], diagonal, 64_000, "--detail", "500") == "Highest: 9,000 ft."
+
+# The widest tile and the tallest, with the least spacing and the most, at opposite ends of the map.
+EDGE = 100_000_000
+write_tile("wide", FEET, 1, -EDGE, -EDGE, [[column % 7 - 2000 for column in range(65_535)]])
+write_tile("tall", FEET, 3000, 0, -EDGE, [[row % 7] for row in range(65_535)])
+write_tile("coarse", FEET, 65_535, EDGE - 65_535, EDGE - 65_535, [[30_000]])
+for corridor in ["0", "90000000000000000"]:
+    ends = [(-EDGE, -EDGE), (EDGE, EDGE)]
+    verdict = cut(["wide", "tall", "coarse"], ends, 2**63 - 1, "--corridor", corridor, "--step", "50000")
+    assert verdict == "Highest measured: 30,000 ft. INCOMPLETE: unmeasured ground may be higher."
