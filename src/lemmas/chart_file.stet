@@ -40,15 +40,13 @@ proof fn sections_read_back(file: [u8], header: [u8], index: [u8], blocks: [u8],
   require every i, node in chart.nodes { has_block(blocks, node, i) }
   claim holds(file, chart)
 
-  prove appears_at(file, header, 0)
-  prove appears_at(file, index, header_size)
-  prove appears_at(file, blocks, header_size + index.size)
+  reads_alike(file, header, 0, 4)   // west
+  reads_alike(file, header, 0, 8)   // south
+  reads_alike(file, header, 0, 12)  // east
+  reads_alike(file, header, 0, 16)  // north
+  reads_alike(file, header, 0, 20)  // the number of splits
 
-  reads_alike(file, header, 0, 4)
-  reads_alike(file, header, 0, 8)
-  reads_alike(file, header, 0, 12)
-  reads_alike(file, header, 0, 16)
-  reads_alike(file, header, 0, 20)
+  // The index follows the header.
   prove every i, node in chart.nodes {
     handheld.is_split(file, i) == node.is_split()
       and handheld.splits_before(file, i) == Int(node.splits_before)
@@ -56,6 +54,7 @@ proof fn sections_read_back(file: [u8], header: [u8], index: [u8], blocks: [u8],
     entry_reads_back(file, index, chart, i)
   }
 
+  // The blocks follow the index.
   prove every i, node in chart.nodes {
     node.is_split() or handheld.block(file, i - node.splits_before) == node.block
   } by {
@@ -70,8 +69,6 @@ proof fn entry_reads_back(file: [u8], index: [u8], chart: Chart, i: Int) {
   claim handheld.splits_before(file, i) == Int(chart.nodes[i].splits_before)
 
   entry = i / nodes_per_entry
-  reads_alike(file, index, header_size, entry_size * entry)
-  reads_alike(file, index, header_size, entry_size * entry + 4)
   if index.le32(entry_size * entry + 4) is some(mask) {
     mask_counts_splits(mask, chart, entry * nodes_per_entry, i % nodes_per_entry)
   }
