@@ -59,6 +59,27 @@ test "one byte too few is refused, and leaves the old file alone" with scenarios
   })
 }
 
+test "a budget's units are powers of 1,000, or of 1,024 if they have an i" with scenarios {
+  with_tool(() => {
+    for (budget, bytes) in [
+      ("50000", "50,000"),
+      ("64K", "64,000"),
+      ("64k", "64,000"),
+      ("64KB", "64,000"),
+      ("64KiB", "65,536"),
+      ("2M", "2,000,000"),
+      ("2MB", "2,000,000"),
+      ("2MiB", "2,097,152"),
+      ("1G", "1,000,000,000"),
+      ("1.44M", "1,440,000"),
+      ("1.9KiB", "1,945"),  // 1,945.6
+    ] {
+      expect run_command("west east -r routes -b {budget} -o out").stdout
+        .starts_with("Wrote 50 of {bytes} bytes.")
+    }
+  })
+}
+
 test "less detail fits a smaller budget, and only makes the profile more cautious" with scenarios {
   with_tool(() => {
     expect run_command("west east -r routes -b 49 -o out --corridor 0 --detail 4000").stdout
@@ -87,6 +108,9 @@ test "a bad option is refused" with scenarios {
     for options in [
       "-b 1K",
       "west -b lots",
+      "west --budget=-1",
+      "west -b 1,5M",
+      "west -b 18446744073709552K",  // This would wrap around to 384.
       "west -b 1K --step 0",
       "west -b 1K --corridor -1",
       "west -b 1K --detail 0",

@@ -10,10 +10,10 @@ sys.path.insert(0, str(pathlib.Path(__file__).resolve().parent.parent / "demo"))
 from make_tiles import FEET, write_tile
 
 
-def cut(tiles, waypoints, budget, *options):
-    """Returns the last line of the profile."""
+def cut(tiles, waypoints, budget, *options, spelled=None):
+    """Returns the last line of the profile. `spelled` is the budget as the pilot types it."""
     pathlib.Path("routes").write_text("route R\n" + "".join(f"{x} {y} W\n" for x, y in waypoints))
-    command = [os.environ["PROGRAM"], *tiles, "-r", "routes", "-b", str(budget), "-o", "chart"]
+    command = [os.environ["PROGRAM"], *tiles, "-r", "routes", "-b", spelled or str(budget), "-o", "chart"]
     output = subprocess.run([*command, *options], check=True, stdout=subprocess.PIPE, text=True)
     assert os.path.getsize("chart") <= budget
     return output.stdout.splitlines()[-1]
@@ -29,6 +29,11 @@ write_tile("spire", FEET, 1, 70_001, 70_801, [[9000]])
 diagonal = [(5000, 5000), (150_000, 150_000)]
 assert cut(tiles, diagonal, 2_000_000) == "Highest: 996 ft."
 assert cut([*tiles, "spire"], diagonal, 64_000, "--detail", "500") == "Highest: 9,000 ft."
+
+# These tiles have more detail than fits, so each budget is filled to within one split, of 14 bytes.
+for spelled, budget in [("900K", 900_000), ("900KiB", 921_600), ("1M", 10**6), ("1MiB", 2**20)]:
+    cut(tiles, diagonal, budget, "--corridor", "0.1", spelled=spelled)
+    assert os.path.getsize("chart") > budget - 14, spelled
 
 # The widest tile and the tallest, with the least spacing and the most, at opposite ends of the map.
 EDGE = 100_000_000
