@@ -47,6 +47,68 @@ test "it writes the file and prints a profile" with scenarios {
   })
 }
 
+// 8 by 8 cells of one nautical mile, which rise by 100 ft to the east and 1,000 ft to the north.
+const slope = Sketch {
+  spacing: 1852,
+  rows: List.filled_by(8, row => List.filled_by(8, column => i16(1000 * row + 100 * column + 100))),
+}
+
+// Each is in a different corner of the slope.
+const three_routes = """
+  route Low
+  900 900 A
+  2752 900 B
+  route High
+  12012 12012 C
+  13864 12012 D
+  13864 10160 E
+  route Last
+  900 12012 F
+  900 13864 G
+  """
+
+test "each route gets its detail, and a profile with its own legs and scale" with scenarios {
+  stdout = """
+    Wrote 94 of 94 bytes. Blocks: 25 (0 incomplete).
+    Each row has the highest ground within 0.01 nm of that part of the leg.
+
+    Low, leg 1: A to B
+    from nm  to nm  top ft
+       0.00   0.50     100  ####################
+       0.50   1.00     200  ########################################
+    Highest: 200 ft.
+
+    High, leg 1: C to D
+    from nm  to nm  top ft
+       0.00   0.50   6,700  ########################################
+       0.50   1.00   6,800  ########################################
+    Highest: 6,800 ft.
+
+    High, leg 2: D to E
+    from nm  to nm  top ft
+       0.00   0.50   6,800  ########################################
+       0.50   1.00   5,800  ###################################
+    Highest: 6,800 ft.
+
+    Last, leg 1: F to G
+    from nm  to nm  top ft
+       0.00   0.50   6,100  ###################################
+       0.50   1.00   7,100  ########################################
+    Highest: 7,100 ft.
+
+    """
+  with_tool(() => {
+    write_file("slope", slope.file())
+    write_file("routes", three_routes)
+
+    // The root is split, and the routes need 2, 3 and 2 more splits. That leaves no spare bytes,
+    // which could give a forgotten route its detail by luck.
+    command = "slope -r routes -o out --corridor 0.01 --step 0.5"
+    expect run_command("{command} -b 94") == CommandResult { stdout }
+    expect run_command("{command} -b 93").stderr.contains("these routes need 94 bytes")
+  })
+}
+
 test "one byte too few is refused, and leaves the old file alone" with scenarios {
   with_tool(() => {
     expect run_command("west east -r routes -b 49 -o out") == refused(
