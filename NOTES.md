@@ -15,6 +15,7 @@
 
 ## Other rules
 - An output file that is also one of the inputs is refused.
+- An option that's given twice is refused. Several routes go in one file.
 - Block widths are the finest tile's spacing, doubled any number of times, and blocks line up with that tile's cells. Another tile gets blocks that are no wider than its cells. Where those don't line up, a peak or a hole spreads by less than a cell.
 - Ground that's all alike, such as a lake or a large hole, may stay one block even in a corridor.
 - All the budget is used while there's detail left to keep. Outside the corridors, the next block to be split is the one that's widest for its distance from them.

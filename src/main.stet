@@ -60,7 +60,8 @@ Budget is FromText {
 type Failure = over_budget(needed: Int, budget: Int) | bad_input(Text) | write_failed(Text)
 
 fn main() -> u8 {
-  options = cli.read<Options>("terrain-cut") catch e { return cli.report(e) }
+  // Otherwise a second --routes would quietly replace the first, whose routes would get no detail.
+  options = cli.read<Options>("terrain-cut", reject_repeats: true) catch e { return cli.report(e) }
   run(options) catch failure {
     return match failure {
       :over_budget(needed, budget) => report_error(1, refusal(needed, budget))

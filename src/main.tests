@@ -182,6 +182,18 @@ test "a bad option is refused" with scenarios {
   })
 }
 
+test "a second file of routes, or a second budget, never replaces the first" with scenarios {
+  with_tool(() => {
+    write_file("more", three_routes)
+    for (repeat, name) in [("--routes more", "--routes"), ("--budget 1M", "--budget")] {
+      reply = run_command("west east -r routes -b 1K -o out {repeat}")
+      expect reply.exit_code == 2 and reply.stderr.contains(name)
+    }
+
+    expect read_file("out") == "old"
+  })
+}
+
 test "the output never replaces an input" with scenarios {
   with_tool(() => {
     for input in ["east", "routes"] {
