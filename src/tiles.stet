@@ -3,6 +3,7 @@
 import crc
 import ./areas { Area, Coordinate }
 import ./heights { Ground, Unit, reaches }
+import ./tile_format
 
 const magic = "ETL1"
 const header_size = 20
@@ -47,8 +48,26 @@ Damage is Shown {
   }
 }
 
+// Whether it has the file's unit, position, heights and holes.
+pub spec fn Tile.matches(self, file: [u8]) -> Bool {
+  tile_format.unit(file) == @unit
+    and @spacing == tile_format.spacing(file)
+    and @area.west == tile_format.west(file)
+    and @area.south == tile_format.south(file)
+    and @area.east == @area.west + tile_format.column_count(file) * @spacing
+    and @rows.size == tile_format.row_count(file)
+    and every row, samples in @rows { is_row_of(file, row, samples) }
+}
+
+spec fn is_row_of(file: [u8], row: Int, samples: [i16]) -> Bool {
+  samples.size == tile_format.column_count(file)
+    and every column, sample in samples { sample == tile_format.sample(file, row, column) }
+}
+
 pub fn decode(file: [u8]) -> Tile fails Damage {
   claim never panics
+  claim succeeds == tile_format.is_sound(file)
+  claim if succeeds { result.matches(file) }
 
   if file.size < header_size or not file.starts_with(magic) { fail :not_a_tile }
   column_count = Int(file.load_le16(16))
@@ -70,8 +89,17 @@ pub fn decode(file: [u8]) -> Tile fails Damage {
 
   var rows = List<List<i16>>()
   for row in 0..row_count {
+    invariant rows.size == row
+    invariant every done, earlier in rows { is_row_of(file, done, earlier) }
+    invariant every done in 0..row {
+      every column in 0..column_count {
+        tile_format.is_possible(tile_format.sample(file, done, column), unit)
+      }
+    }
+
     start = header_size + 2 * column_count * row
     samples = file[start..start + 2 * column_count].load_le16s(word => i16.wrap(word))
+    prove is_row_of(file, row, samples)
     if samples.find_where(sample => sample != hole and unit.to_feet(sample) is none)
         is some(column) {
       fail :impossible_height(row, column)
