@@ -3,12 +3,20 @@
 import ./areas { Area }
 import ./heights { Feet, Ground }
 import ./survey
+import ./tile_format
 import ./tiles { Tile }
 
 // Looking up any point at all gives an answer, and that answer is safe.
 pub spec fn is_safe_everywhere(file: [u8], sources: [Tile]) -> Bool {
   every x: Int, y: Int {
     look_up(file, x, y) is some(ground) and survey.is_safe_at(ground, sources, x, y)
+  }
+}
+
+// No lookup is lower than a height in this tile's file, or hides one of its holes.
+pub spec fn respects_tile(file: [u8], tile_file: [u8]) -> Bool {
+  every x: Int, y: Int {
+    look_up(file, x, y) is some(ground) and tile_format.is_respected_by(tile_file, ground, x, y)
   }
 }
 

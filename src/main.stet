@@ -9,11 +9,19 @@ import ./planner { Request }
 import ./profiles
 import ./report { NauticalMiles, to_meters }
 import ./routes { Route }
+import ./tile_format
 import ./tiles { Tile }
 
 // The save in `write_chart` is the only thing that changes a file.
 claim never uses files except [files.read, io.save]
 claim never uses io.save except [write_chart]
+
+// So the claims on `run` cover all that's saved, and are about the real command line.
+claim never uses write_chart except [run]
+
+claim before run(options) {
+  any cli.read<Options>(_, _, _, _, _) returned given { identical(given, options) }
+}
 
 // Shrinks elevation tiles into one file for a small device, keeping detail near your routes and
 // never lowering any ground. Prints a height profile for each leg.
@@ -75,10 +83,36 @@ fn main() -> u8 {
 
 fn run(options: Options) {
   claim before write_chart(_, _, request) { request.budget == options.budget.bytes }
+  claim before io.save(path, _, _) { path == options.out.path() }
+  claim if succeeds { io.save returned _ }
+  claim if fails Failure.over_budget(_, _) or fails Failure.bad_input(_) { io.save never called }
+
+  // Every tile on the command line was read and is undamaged, and what's saved respects its bytes.
+  claim before io.save(_, file, _) {
+    every name in options.tiles {
+      any io.read(path, _) returned tile_file {
+        path == name.path()
+          and tile_format.is_sound(tile_file)
+          and handheld.respects_tile(file, tile_file)
+      }
+    }
+  }
+
+  // Ground that's in none of them is incomplete.
+  claim before io.save(_, file, _) {
+    every x: Int, y: Int {
+      handheld.look_up(file, x, y) is some(ground)
+        and (ground.is_incomplete or any name in options.tiles {
+          any io.read(path, _) returned tile_file {
+            path == name.path() and tile_format.covers(tile_file, x, y)
+          }
+        })
+    }
+  }
 
   out = options.out.path()
   flights = read_routes(options.routes.path(), out)
-  sources = options.tiles.map(file => read_tile(file.path(), out))
+  sources = read_tiles(options.tiles, out)
   request = Request {
     tracks: flights.flat_map(route => route.legs().map(leg => leg.track())),
     reach: to_meters(options.corridor),
@@ -115,7 +149,31 @@ fn read_routes(path: Path, out: Path) -> List<Route> {
   routes.parse(text) catch mistake { fail Failure.bad_input("{path}: {mistake}") }
 }
 
+spec fn was_read_from(tile: Tile, path: Path) -> Bool {
+  any io.read(from, _) returned file {
+    from == path and tile_format.is_sound(file) and tile.matches(file)
+  }
+}
+
+fn read_tiles(names: [cli.File], out: Path) -> List<Tile> {
+  claim if succeeds {
+    result.size == names.size and every i, name in names { was_read_from(result[i], name.path()) }
+  }
+
+  var sources = List<Tile>()
+  for i, name in names {
+    invariant sources.size == i
+      and every done in 0..i { was_read_from(sources[done], names[done].path()) }
+
+    sources.push(read_tile(name.path(), out))
+  }
+
+  sources
+}
+
 fn read_tile(path: Path, out: Path) -> Tile {
+  claim if succeeds { was_read_from(result, path) }
+
   file = read_input(path, out)
   tiles.decode(file) catch damage { fail Failure.bad_input("{path}: {damage}") }
 }
