@@ -2,6 +2,7 @@ import sim
 import ./areas { Area }
 import ./cutter
 import ./fixtures { Sketch, model_ground, random_sketches }
+import ./flights { model_corridor, random_region }
 import ./planner { Request }
 import ./tracks { Point }
 import ./tiles
@@ -64,4 +65,42 @@ fn square_meter_at(x: F64, y: F64) -> Area {
   west = i32(x.floor().to_int() else never)
   south = i32(y.floor().to_int() else never)
   Area { west, south, east: west + 1, north: south + 1 }
+}
+
+test "anywhere on the map, a stretch has all of its corridor, and no block outside it" (seed: u64) {
+  region = random_region(seed)
+  patches = region.patches()
+  for _ in 0..4 {
+    leg = Track { from: region.random_waypoint(), to: region.random_waypoint() }
+    length = (leg.to.x - leg.from.x).hypot(leg.to.y - leg.from.y)
+    reach = F64(region.random_reach())
+    step = max((length / F64(1 + Sim.below(5))).round(), 1.0)
+    detail = sim.one_of([1, 8 * region.scale])
+    request = Request { tracks: [leg], reach, detail, budget: 100_000 }
+    chart = cutter.cut(region.sketches.map(sketch => sketch.tile()), request).chart
+    blocks = chart.nodes.filter_map(node => node.block.map(ground => (node.area, ground)))
+
+    var flown = 0.0
+    for Stretch { start, end, ground } in profile(chart, leg, reach, step) {
+      expect start == flown and end - start <= step
+      expect ground.merged(model_corridor(patches, leg, start, end, reach)) == ground
+
+      most = model_corridor(blocks + beyond(chart.bounds()), leg, start, end, reach + 0.001)
+      expect most.merged(ground) == most
+      flown = end
+    }
+
+    expect (flown - length).abs() < 1e-6
+  }
+}
+
+fn beyond(bounds: Area) -> List<(Area, Ground)> {
+  far = i32.max_value()
+  plane = Area { west: -far, south: -far, east: far, north: far }
+  [
+    Area { ..plane, east: bounds.west },
+    Area { ..plane, west: bounds.east },
+    Area { ..plane, north: bounds.south },
+    Area { ..plane, south: bounds.north },
+  ].map(side => (side, heights.unmeasured))
 }

@@ -1,3 +1,5 @@
+import sim
+
 const square = Area { west: 0, south: 0, east: 10, north: 10 }
 
 fn track(from_x: Int, from_y: Int, to_x: Int, to_y: Int) -> Track {
@@ -39,4 +41,57 @@ test "skipping distant tracks doesn't change which is nearest" (ends: List<(i8, 
   var nearest = F64.infinity()
   for leg in legs { nearest = min(nearest, leg.distance_to(square)) }
   expect nearest_distance(legs, square) == nearest
+}
+
+// From 0 to about 2^bits, with every magnitude as likely as the next.
+fn any_size(bits: Int) -> Int { Sim.below(1 << Sim.below(bits + 1)) }
+
+fn any_fraction() -> F64 { sim.one_of([0.0, 1.0, F64(Sim.below(1000)) / 1000.0]) }
+
+fn any_coordinate_near(origin: Int) -> Int {
+  (origin + sim.one_of([-1, 1]) * any_size(28)).clamp(-areas.max_coordinate, areas.max_coordinate)
+}
+
+test "a corridor takes in every point within its reach, whatever area is around that" (_seed: u64) {
+  for _ in 0..300 {
+    origin = sim.one_of([0, -areas.max_coordinate, areas.max_coordinate])
+    (from_x, from_y) = (any_coordinate_near(origin), any_coordinate_near(-origin))
+    leg = track(from_x, from_y, any_coordinate_near(from_x), any_coordinate_near(from_y))
+    part = Track { from: leg.point_at(any_fraction()), to: leg.point_at(any_fraction()) }
+    reach = F64(any_size(24)) * sim.one_of([1.0, 18.52])
+
+    above = part.point_at(any_fraction())
+    offset = reach * any_fraction()
+    abeam = (leg.to.y - leg.from.y).atan2(leg.from.x - leg.to.x)
+    bearing = sim.one_of([0.0, abeam]) + F64(sim.one_of([1, 90]) * Sim.below(360)).to_radians()
+    x = i32((above.x + offset * bearing.sin()).floor().to_int() else never)
+    y = i32((above.y + offset * bearing.cos()).floor().to_int() else never)
+
+    around = Area {
+      west: x - i32(any_size(29)),
+      south: y - i32(any_size(29)),
+      east: x + 1 + i32(any_size(29)),
+      north: y + 1 + i32(any_size(29)),
+    }
+
+    // The point is hardest to find when it's in a corner.
+    for area in [
+      around,
+      Area { ..around, west: x, south: y },
+      Area { ..around, west: x, north: y + 1 },
+      Area { ..around, east: x + 1, south: y },
+      Area { ..around, east: x + 1, north: y + 1 },
+    ] {
+      expect is_in_corridor(part.distance_to(area), reach)
+    }
+
+    for area in [
+      Area { ..around, west: x + 1 },
+      Area { ..around, east: x },
+      Area { ..around, south: y + 1 },
+      Area { ..around, north: y },
+    ] {
+      expect part.corridor_leaves(area, reach)
+    }
+  }
 }
