@@ -41,6 +41,10 @@ pub spec fn Chart.is_safe_for(self, sources: [Tile]) -> Bool {
   }
 }
 
+pub spec fn Chart.encloses(self, sources: [Tile]) -> Bool {
+  every tile in sources { @bounds().encloses(tile.area) }
+}
+
 // Divides `bounds` by splitting each square that's in `splits`. Every block is surveyed straight
 // from the tiles, so no choice of splits can make the chart unsafe.
 pub fn Chart.new(sources: [Tile], bounds: Area, take splits: Set<Area>) -> Chart {

@@ -12,8 +12,11 @@ pub fn cut(sources: [Tile], request: Request) -> Cut fails OverBudget {
   claim if succeeds { result.file.size <= request.budget }
   claim if succeeds { handheld.is_safe_everywhere(result.file, sources) }
 
-  // So a profile that's drawn from the chart shows what the handheld has.
+  // So a profile that's drawn from the chart shows what the handheld has, and is as safe.
   claim if succeeds { chart_file.holds(result.file, result.chart) }
+  claim if succeeds {
+    result.chart.is_safe_for(sources) and result.chart.encloses(sources)
+  }
 
   bounds = planner.bounds_around(sources)
   chart = Chart(sources, bounds, planner.choose_splits(sources, bounds, request))

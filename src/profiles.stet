@@ -1,6 +1,9 @@
 // The height profile of a leg. It's drawn from the chart, so it shows what the handheld will.
 import ./charts { Chart }
+import ./handheld
 import ./heights { Ground }
+import ./survey
+import ./tiles { Tile }
 import ./tracks { Track }
 
 // Part of a leg. Distances are in meters.
@@ -10,9 +13,35 @@ pub data Stretch {
   ground: Ground,  // all the blocks that its corridor touches
 }
 
+// Whether the stretches run the whole length of the track, and none of them is lower, or better
+// measured, than the ground in its corridor.
+pub spec fn is_safe(stretches: [Stretch], sources: [Tile], track: Track, reach: F64) -> Bool {
+  runs_up_to(stretches, track.length()) and every stretch in stretches {
+    is_safe_along(stretch.ground, sources, track.between(stretch.start, stretch.end), reach)
+  }
+}
+
+spec fn runs_up_to(stretches: [Stretch], end: F64) -> Bool {
+  stretches.size > 0
+    and stretches[0].start == 0.0
+    and stretches[stretches.size - 1].end == end
+    and every i in 1..stretches.size { stretches[i].start == stretches[i - 1].end }
+}
+
+pub spec fn is_safe_along(ground: Ground, sources: [Tile], track: Track, reach: F64) -> Bool {
+  every x: Int, y: Int {
+    if track.takes_in(reach, x, y) { survey.is_safe_at(ground, sources, x, y) }
+  }
+}
+
 // Divides the track into stretches of `step` meters, of which the last may be shorter.
 pub fn profile(chart: Chart, track: Track, reach: F64, step: F64) -> List<Stretch> {
-  require step > 0.0
+  require step > 0.0, track.length() >= 0.0
+  claim every sources: List<Tile> {
+    if chart.is_safe_for(sources) and chart.encloses(sources) {
+      is_safe(result, sources, track, reach)
+    }
+  }
 
   length = track.length()
   if length == 0.0 {
@@ -21,8 +50,18 @@ pub fn profile(chart: Chart, track: Track, reach: F64, step: F64) -> List<Stretc
 
   var stretches = List<Stretch>(), start = 0.0
   while start < length {
+    invariant start <= length
+    invariant if stretches.is_empty() { start == 0.0 } else { runs_up_to(stretches, start) }
+    invariant every sources: List<Tile> {
+      if chart.is_safe_for(sources) and chart.encloses(sources) {
+        every stretch in stretches {
+          is_safe_along(stretch.ground, sources, track.between(stretch.start, stretch.end), reach)
+        }
+      }
+    }
+
     end = min(F64(stretches.size + 1) * step, length)
-    part = Track { from: track.point_at(start / length), to: track.point_at(end / length) }
+    part = track.between(start, end)
     stretches.push(Stretch { start, end, ground: ground_near(chart, part, reach) })
     start = end
   }
@@ -30,19 +69,44 @@ pub fn profile(chart: Chart, track: Track, reach: F64, step: F64) -> List<Stretc
   stretches
 }
 
-// Visits every block in the corridor, since samples along it could step over a peak.
 fn ground_near(chart: Chart, track: Track, reach: F64) -> Ground {
-  var ground = Ground { is_incomplete: track.corridor_leaves(chart.bounds(), reach) }
-  var pending: List<Int> = [0]
-  while pending.pop() is some(position) {
-    node = chart.nodes[position]
-    if not tracks.is_in_corridor(track.distance_to(node.area), reach) { continue }
-
-    if node.block is some(block) {
-      ground = ground.merged(block)
-    } else {
-      for quadrant in 0..4 { pending.push(node.first_quarter() + quadrant) }
+  claim every sources: List<Tile> {
+    if chart.is_safe_for(sources) and chart.encloses(sources) {
+      is_safe_along(result, sources, track, reach)
     }
+  }
+
+  beyond = Ground { is_incomplete: track.corridor_leaves(chart.bounds(), reach) }
+  beyond.merged(blocks_near(chart, 0, track, reach))
+}
+
+// Merges all of a node's blocks that are in the corridor, since samples along it could step over a
+// peak. Each level halves the square, so this goes at most 32 deep.
+fn blocks_near(chart: Chart, position: Int, track: Track, reach: F64) -> Ground {
+  require 0 <= position < chart.nodes.size
+  claim every sources: List<Tile>, x: Int, y: Int {
+    if chart.is_safe_for(sources)
+        and chart.nodes[position].area.contains(x, y)
+        and track.takes_in(reach, x, y) {
+      survey.is_safe_at(result, sources, x, y)
+    }
+  }
+
+  node = chart.nodes[position]
+  if not tracks.is_in_corridor(track.distance_to(node.area), reach) { return Ground {} }
+  if node.block is some(block) { return block }
+
+  var ground = Ground {}
+  for quadrant in 0..4 {
+    invariant every sources: List<Tile>, x: Int, y: Int {
+      if chart.is_safe_for(sources) and node.area.contains(x, y) and track.takes_in(reach, x, y) {
+        handheld.quadrant_of(node.area, x, y) >= quadrant
+          or survey.is_safe_at(ground, sources, x, y)
+      }
+    }
+
+    prove chart.nodes[node.first_quarter() + quadrant].area == node.area.quarter(quadrant)
+    ground = ground.merged(blocks_near(chart, node.first_quarter() + quadrant, track, reach))
   }
 
   ground

@@ -28,6 +28,13 @@ pub fn Track.point_at(self, fraction: F64) -> Point {
   Point { x: @from.x + (@to.x - @from.x) * fraction, y: @from.y + (@to.y - @from.y) * fraction }
 }
 
+// Returns the part that's from `start` to `end` meters along.
+pub fn Track.between(self, start: F64, end: F64) -> Track {
+  length = @length()
+  if length == 0.0 { return self }
+  Track { from: @point_at(start / length), to: @point_at(end / length) }
+}
+
 fn Track.nearest_to(self, point: Point) -> Point {
   dx = @to.x - @from.x
   dy = @to.y - @from.y
@@ -98,4 +105,17 @@ pub fn Track.corridor_leaves(self, area: Area, reach: F64) -> Bool {
     )
     is_in_corridor(margin, reach)
   })
+}
+
+// Whether the square meter at (x, y) is in the track's corridor, as this module measures it: every
+// area that has it is within reach, and the corridor leaves every other. The claims about profiles
+// stop here. That it's true of all the ground that's really within reach is only tested.
+pub spec fn Track.takes_in(self, reach: F64, x: Int, y: Int) -> Bool {
+  every area: Area {
+    if area.contains(x, y) {
+      is_in_corridor(@distance_to(area), reach)
+    } else {
+      @corridor_leaves(area, reach)
+    }
+  }
 }

@@ -52,6 +52,7 @@ fn any_coordinate_near(origin: Int) -> Int {
   (origin + sim.one_of([-1, 1]) * any_size(28)).clamp(-areas.max_coordinate, areas.max_coordinate)
 }
 
+// This is the link that the proofs leave out, from true distances to `takes_in`.
 test "a corridor takes in every point within its reach, whatever area is around that" (_seed: u64) {
   for _ in 0..300 {
     origin = sim.one_of([0, -areas.max_coordinate, areas.max_coordinate])

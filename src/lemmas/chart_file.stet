@@ -3,8 +3,7 @@ part of chart_file
 
 // The file of a safe chart gives a safe answer for every point.
 pub proof fn lookups_are_safe(file: [u8], chart: Chart, sources: [Tile]) {
-  require holds(file, chart), chart.is_safe_for(sources)
-  require every tile in sources { chart.bounds().encloses(tile.area) }
+  require holds(file, chart), chart.is_safe_for(sources), chart.encloses(sources)
   claim handheld.is_safe_everywhere(file, sources)
 
   prove every x: Int, y: Int {
