@@ -21,27 +21,65 @@ pub fn describe_route(route: Route, leg_profiles: [List<Stretch>]) -> Text {
   for i, leg in route.legs() {
     title = "{route.name}, leg {i + 1}: {leg.from.name} to {leg.to.name}"
     text.add("\n{printf.replace_control_chars(title)}\n")
-    text.add(stretch_table(leg_profiles[i], full_bar_feet))
-    text.add("{verdict(overall(leg_profiles[i]))}\n")
+    text.add(describe_leg(leg_profiles[i], full_bar_feet))
   }
 
   text
 }
 
+fn describe_leg(stretches: [Stretch], full_bar_feet: Int) -> Text {
+  // Below its heading, the table has a row for each stretch.
+  claim before unicode.format_table(rows, _) {
+    rows.size == 1 + stretches.size
+      and every i, stretch in stretches { is_row_for(rows[1 + i], stretch) }
+  }
+
+  // The last line is no lower, or better measured, than any of them.
+  claim any whole: Ground {
+    result.ends_with(last_line_for(whole) + "\n")
+      and every stretch in stretches { whole.includes(stretch.ground) }
+  }
+
+  heading: List<Text> = ["from nm", "to nm", "top ft"]
+  rows = [heading] + stretches.map(stretch => row(stretch, full_bar_feet))
+  "{unicode.format_table(rows, [:right, :right, :right])}{verdict(overall(stretches))}\n"
+}
+
+spec fn is_row_for(cells: [Text], stretch: Stretch) -> Bool {
+  [start, end, top, drawing] = cells else return false
+  start == miles(stretch.start)
+    and end == miles(stretch.end)
+    and (if stretch.ground.top is some(feet) {
+      top.bytes == decimal_with_commas(feet)
+    } else {
+      top == "unknown"
+    })
+    and (drawing.ends_with("INCOMPLETE") or not stretch.ground.is_incomplete)
+}
+
+spec fn last_line_for(ground: Ground) -> [u8] {
+  match (ground.top, ground.is_incomplete) {
+    (some(feet), false) => "Highest: ".bytes + decimal_with_commas(feet) + " ft."
+    (some(feet), true) => "Highest measured: ".bytes
+      + decimal_with_commas(feet)
+      + " ft. INCOMPLETE: unmeasured ground may be higher."
+    (none, _) => "INCOMPLETE: none of this leg was measured."
+  }
+}
+
 fn overall(stretches: [Stretch]) -> Ground {
+  claim every stretch in stretches { result.includes(stretch.ground) }
+
   var ground = Ground {}
   for stretch in stretches { ground = ground.merged(stretch.ground) }
   ground
 }
 
-fn stretch_table(stretches: [Stretch], full_bar_feet: Int) -> Text {
-  var rows: List<List<Text>> = [["from nm", "to nm", "top ft"]]
-  for stretch in stretches {
-    top = if stretch.ground.top is some(feet) { Int(feet).with_commas() } else { "unknown" }
-    rows.push([miles(stretch.start), miles(stretch.end), top, bar(stretch.ground, full_bar_feet)])
-  }
+fn row(stretch: Stretch, full_bar_feet: Int) -> List<Text> {
+  claim is_row_for(result, stretch)
 
-  unicode.format_table(rows, [:right, :right, :right])
+  top = if stretch.ground.top is some(feet) { Int(feet).with_commas() } else { "unknown" }
+  [miles(stretch.start), miles(stretch.end), top, bar(stretch.ground, full_bar_feet)]
 }
 
 fn miles(meters: F64) -> Text { (meters / meters_per_nautical_mile).to_fixed(2) }
@@ -49,6 +87,15 @@ fn miles(meters: F64) -> Text { (meters / meters_per_nautical_mile).to_fixed(2) 
 // Bars start at sea level. An incomplete one is drawn to the full width, so that a hole in the data
 // can't look like a pass.
 fn bar(ground: Ground, full_bar_feet: Int) -> Text {
+  // It's never drawn shorter than the ground is high.
+  claim every column in 0..bar_width {
+    if full_bar_feet > 0
+        and ground.top is some(feet)
+        and column * full_bar_feet < feet * bar_width {
+      result.get(column) == '#'
+    }
+  }
+
   length = if ground.top is some(feet) and feet > 0 {
     (Int(feet) * bar_width).ceil_div(full_bar_feet)
   } else {
@@ -60,6 +107,8 @@ fn bar(ground: Ground, full_bar_feet: Int) -> Text {
 }
 
 fn verdict(ground: Ground) -> Text {
+  claim result.bytes == last_line_for(ground)
+
   top = ground.top else return "INCOMPLETE: none of this leg was measured."
   feet = Int(top).with_commas()
   if ground.is_incomplete {
