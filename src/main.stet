@@ -110,6 +110,14 @@ fn run(options: Options) {
     }
   }
 
+  // A route is laid out with a profile for each leg, which is safe for those same tiles.
+  claim before report.describe_route(route, leg_profiles) {
+    any read_tiles(names, _) returned sources {
+      identical(names, options.tiles[..])
+        and profiles.is_safe_route(leg_profiles, sources, route, to_meters(options.corridor))
+    }
+  }
+
   out = options.out.path()
   flights = read_routes(options.routes.path(), out)
   sources = read_tiles(options.tiles, out)
@@ -124,8 +132,7 @@ fn run(options: Options) {
 
   var output = summary(cut, options)
   for route in flights {
-    leg_profiles = route.legs()
-      .map(leg => profiles.profile(cut.chart, leg.track(), request.reach, to_meters(options.step)))
+    leg_profiles = profiles.of_route(cut.chart, route, request.reach, to_meters(options.step))
     output.add(report.describe_route(route, leg_profiles))
   }
 

@@ -2,9 +2,10 @@
 import ./charts { Chart }
 import ./handheld
 import ./heights { Ground }
+import ./routes { Route }
 import ./survey
 import ./tiles { Tile }
-import ./tracks { Track }
+import ./tracks { Point, Track }
 
 // Part of a leg. Distances are in meters.
 pub data Stretch {
@@ -13,9 +14,24 @@ pub data Stretch {
   ground: Ground,  // all the blocks that its corridor touches
 }
 
+// Whether there's a safe profile from each waypoint to the next.
+pub spec fn is_safe_route(
+  leg_profiles: [List<Stretch>],
+  sources: [Tile],
+  route: Route,
+  reach: F64,
+) -> Bool {
+  every i in 1..route.waypoints.size {
+    from = Point(route.waypoints[i - 1].x, route.waypoints[i - 1].y)
+    to = Point(route.waypoints[i].x, route.waypoints[i].y)
+    leg_profiles.get(i - 1) is some(stretches)
+      and is_safe(stretches, sources, Track { from, to }, reach)
+  }
+}
+
 // Whether the stretches run the whole length of the track, and none of them is lower, or better
 // measured, than the ground in its corridor.
-pub spec fn is_safe(stretches: [Stretch], sources: [Tile], track: Track, reach: F64) -> Bool {
+spec fn is_safe(stretches: [Stretch], sources: [Tile], track: Track, reach: F64) -> Bool {
   runs_up_to(stretches, track.length()) and every stretch in stretches {
     is_safe_along(stretch.ground, sources, track.between(stretch.start, stretch.end), reach)
   }
@@ -28,10 +44,21 @@ spec fn runs_up_to(stretches: [Stretch], end: F64) -> Bool {
     and every i in 1..stretches.size { stretches[i].start == stretches[i - 1].end }
 }
 
-pub spec fn is_safe_along(ground: Ground, sources: [Tile], track: Track, reach: F64) -> Bool {
+spec fn is_safe_along(ground: Ground, sources: [Tile], track: Track, reach: F64) -> Bool {
   every x: Int, y: Int {
     if track.takes_in(reach, x, y) { survey.is_safe_at(ground, sources, x, y) }
   }
+}
+
+// Returns a profile for each leg.
+pub fn of_route(chart: Chart, route: Route, reach: F64, step: F64) -> List<List<Stretch>> {
+  claim every sources: List<Tile> {
+    if chart.is_safe_for(sources) and chart.encloses(sources) {
+      is_safe_route(result, sources, route, reach)
+    }
+  }
+
+  route.legs().map(leg => profile(chart, leg.track(), reach, step))
 }
 
 // Divides the track into stretches of `step` meters, of which the last may be shorter.

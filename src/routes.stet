@@ -7,6 +7,9 @@ pub data Route { name: Text, waypoints: List<Waypoint> }
 pub data Leg { from: Waypoint, to: Waypoint }
 
 pub fn Route.legs(self) -> List<Leg> {
+  claim result.size == max(@waypoints.size - 1, 0)
+  claim every i, leg in result { leg.from == @waypoints[i] and leg.to == @waypoints[i + 1] }
+
   var legs = List<Leg>()
   for i in 1..@waypoints.size {
     legs.push(Leg { from: @waypoints[i - 1], to: @waypoints[i] })
