@@ -110,6 +110,19 @@ fn run(options: Options) {
     }
   }
 
+  // The cut is asked for the pilot's detail along every leg of every route.
+  claim before write_chart(_, _, request) {
+    identical(request.reach, to_meters(options.corridor))
+      and request.detail == options.detail
+      and any read_routes(path, _) returned flights {
+        path == options.routes.path() and every route in flights {
+          every leg in route.legs() {
+            any track in request.tracks { identical(track, leg.track()) }
+          }
+        }
+      }
+  }
+
   // A route is laid out with a profile for each leg, which is safe for those same tiles.
   claim before report.describe_route(route, leg_profiles) {
     any read_tiles(names, _) returned sources {
