@@ -3,7 +3,11 @@ import server/scenarios {
   CommandResult, check_all_or_nothing, check_concurrent, read_file, read_file_bytes, run_command,
   write_file,
 }
+import sim
 import ./fixtures { Sketch }
+import ./flights { model_corridor, random_region }
+import ./heights { Ground }
+import ./tracks { Track }
 
 // Two tiles side by side, with cells of one nautical mile and of two.
 const west = Sketch { spacing: 1852, unit: :meters, rows: [[100, 381], [2000, tiles.hole]] }
@@ -106,6 +110,63 @@ test "each route gets its detail, and a profile with its own legs and scale" wit
     command = "slope -r routes -o out --corridor 0.01 --step 0.5"
     expect run_command("{command} -b 94") == CommandResult { stdout }
     expect run_command("{command} -b 93").stderr.contains("these routes need 94 bytes")
+  })
+}
+
+// What the pilot takes from a row's height and bar, or from a leg's last line.
+fn ground_shown(text: Str) -> Ground {
+  numbers = text.words().filter_map(word => word.replace(",", "").to_int())
+  Ground { top: numbers.first().map(feet => i16(feet)), is_incomplete: text.contains("INCOMPLETE") }
+}
+
+test "no printed row or last line is lower, or better measured, than the tiles" (seed: u64)
+    with scenarios {
+  region = random_region(seed)
+  var routes_text = "", legs = List<Track>()
+  for _ in 0..1 + Sim.below(3) {
+    waypoints = List.filled_by(2 + Sim.below(2), _ => region.random_waypoint())
+    routes_text.add("route R\n")
+    for i, point in waypoints {
+      routes_text.add("{point.x} {point.y} W\n")
+      if i > 0 { legs.push(Track { from: waypoints[i - 1], to: point }) }
+    }
+  }
+
+  // The options are in hundredths of a nautical mile.
+  lengths = legs.map(leg => (leg.to.x - leg.from.x).hypot(leg.to.y - leg.from.y))
+  corridor = (F64(region.random_reach()) / 18.52).floor() / 100.0
+  step = (lengths.sum() / 20.0 / 18.52 + 1.0).floor() / 100.0
+  var command = "-r routes -b 100K -o out --corridor {corridor} --step {step}"
+
+  with_tool(() => {
+    write_file("routes", routes_text)
+    for i, sketch in region.sketches {
+      write_file("tile{i}", sketch.file())
+      command.add(" tile{i}")
+    }
+
+    // A blank line comes before each leg, and after the summary.
+    stdout = run_command(command).stdout
+    sections = stdout.split_text("\n\n").list()
+    expect sections.size == 1 + legs.size
+
+    patches = region.patches()
+    for i, leg in legs {
+      lines = sections[1 + i].lines()
+      rows = lines[2..lines.size - 1]
+      var flown = 0.0, whole = Ground {}
+      for number, row in rows {
+        [from, to, rest] = row.words_n(3) else panic("a row has at least three columns")
+        end = if number == rows.size - 1 { lengths[i] } else { F64(number + 1) * step * 1852.0 }
+        expect from == (flown / 1852.0).to_fixed(2) and to == (end / 1852.0).to_fixed(2)
+
+        shown = ground_shown(rest)
+        expect shown.merged(model_corridor(patches, leg, flown, end, corridor * 1852.0)) == shown
+        (flown, whole) = (end, whole.merged(shown))
+      }
+
+      expect not rows.is_empty() and ground_shown(lines[lines.size - 1]) == whole
+    }
   })
 }
 
