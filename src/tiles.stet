@@ -90,6 +90,8 @@ pub fn decode(file: [u8]) -> Tile fails Damage {
   var rows = List<List<i16>>()
   for row in 0..row_count {
     invariant rows.size == row
+
+    // The rows so far are the file's, and have no impossible height.
     invariant every done, earlier in rows { is_row_of(file, done, earlier) }
     invariant every done in 0..row {
       every column in 0..column_count {

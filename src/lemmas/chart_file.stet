@@ -56,8 +56,6 @@ proof fn sections_read_back(file: [u8], header: [u8], index: [u8], blocks: [u8],
   // The blocks follow the index.
   prove every i, node in chart.nodes {
     node.is_split() or handheld.block(file, i - node.splits_before) == node.block
-  } by {
-    reads_alike(file, blocks, header_size + index.size, block_size * (i - node.splits_before))
   }
 }
 
