@@ -2,7 +2,8 @@
 // it's exact, and that the detail is where it should be.
 import sim
 import ./areas { Area }
-import ./fixtures { model_ground, random_sketches }
+import ./fixtures { Sketch, model_ground, random_sketches }
+import ./flights { model_distance, model_length, random_region }
 import ./heights { Ground }
 import ./tracks { Point, Track }
 
@@ -89,6 +90,38 @@ test "in the corridor, a block is wider than a tile's cells only if they're all 
       }
     }
   }
+}
+
+test "at any scale, every leg's whole corridor keeps its detail" (seed: u64) {
+  region = random_region(seed)
+  sources = region.sketches.map(sketch => sketch.tile())
+  for _ in 0..10 {
+    legs = List.filled_by(1 + Sim.below(4), _ => {
+      Track { from: region.random_waypoint(), to: region.random_waypoint() }
+    })
+
+    var request = Request { tracks: legs, reach: F64(region.random_reach()), detail: 1, budget: 0 }
+    request.budget = least_budget(sources, request)
+    for (square, _) in read_blocks(cut(sources, request).file) {
+      if not region.sketches.any(sketch => hides_detail(square, sketch)) { continue }
+      expect legs.all(leg => model_distance(leg, 0.0, model_length(leg), square) > request.reach)
+    }
+  }
+}
+
+// Whether the square is wider than the tile's cells, and has two that differ.
+fn hides_detail(square: Area, sketch: Sketch) -> Bool {
+  var samples = Set<i16>()
+  for row, row_samples in sketch.rows {
+    south = sketch.south + row * sketch.spacing
+    if not square.south - sketch.spacing < south < square.north { continue }
+    for column, sample in row_samples {
+      west = sketch.west + column * sketch.spacing
+      if square.west - sketch.spacing < west < square.east { samples.add(sample) }
+    }
+  }
+
+  square.width() > sketch.spacing and samples.size > 1
 }
 
 test "the order of the tiles doesn't matter" (seed: u64) {

@@ -90,8 +90,10 @@ pub fn model_corridor(
   found
 }
 
+pub fn model_length(leg: Track) -> F64 { (leg.to.x - leg.from.x).hypot(leg.to.y - leg.from.y) }
+
 // The distance to a rectangle falls and then rises along a line, so this closes in on its minimum.
-fn model_distance(leg: Track, start: F64, end: F64, area: Area) -> F64 {
+pub fn model_distance(leg: Track, start: F64, end: F64, area: Area) -> F64 {
   var low = start, high = end
   while high - low > 1e-6 {
     third = (high - low) / 3.0

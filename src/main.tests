@@ -5,7 +5,7 @@ import server/scenarios {
 }
 import sim
 import ./fixtures { Sketch }
-import ./flights { model_corridor, random_region }
+import ./flights { model_corridor, model_length, random_region }
 import ./heights { Ground }
 import ./tracks { Track }
 
@@ -133,7 +133,7 @@ test "no printed row or last line is lower, or better measured, than the tiles" 
   }
 
   // The options are in hundredths of a nautical mile.
-  lengths = legs.map(leg => (leg.to.x - leg.from.x).hypot(leg.to.y - leg.from.y))
+  lengths = legs.map(leg => model_length(leg))
   corridor = (F64(region.random_reach()) / 18.52).floor() / 100.0
   step = (lengths.sum() / 20.0 / 18.52 + 1.0).floor() / 100.0
   var command = "-r routes -b 100K -o out --corridor {corridor} --step {step}"

@@ -2,7 +2,7 @@ import sim
 import ./areas { Area }
 import ./cutter
 import ./fixtures { Sketch, model_ground, random_sketches }
-import ./flights { model_corridor, random_region }
+import ./flights { model_corridor, model_length, random_region }
 import ./planner { Request }
 import ./tracks { Point }
 import ./tiles
@@ -72,7 +72,7 @@ test "anywhere on the map, a stretch has all of its corridor, and no block outsi
   patches = region.patches()
   for _ in 0..4 {
     leg = Track { from: region.random_waypoint(), to: region.random_waypoint() }
-    length = (leg.to.x - leg.from.x).hypot(leg.to.y - leg.from.y)
+    length = model_length(leg)
     reach = F64(region.random_reach())
     step = max((length / F64(1 + Sim.below(5))).round(), 1.0)
     detail = sim.one_of([1, 8 * region.scale])
