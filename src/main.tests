@@ -124,7 +124,7 @@ test "no printed row or last line is lower, or better measured, than the tiles" 
   region = random_region(seed)
   var routes_text = "", legs = List<Track>()
   for _ in 0..1 + Sim.below(3) {
-    waypoints = List.filled_by(2 + Sim.below(2), _ => region.random_waypoint())
+    waypoints = List.filled_by(2 + Sim.below(4), _ => region.random_waypoint())
     routes_text.add("route R\n")
     for i, point in waypoints {
       routes_text.add("{point.x} {point.y} W\n")
@@ -207,6 +207,16 @@ test "less detail fits a smaller budget, and only makes the profile more cautiou
   with_tool(() => {
     expect run_command("west east -r routes -b 49 -o out --corridor 0 --detail 4000").stdout
       .ends_with("Highest measured: 6,562 ft. INCOMPLETE: unmeasured ground may be higher.\n")
+  })
+}
+
+test "the options' defaults are those in README.md" with scenarios {
+  with_tool(() => {
+    write_file("fine", Sketch { west: 900, south: 900, spacing: 1, rows: [[1, 2], [3, 4]] }.file())
+    command = "west east fine -r routes -b 1M -o out"
+    by_default = run_command(command)
+    expect by_default.exit_code == 0
+    expect by_default == run_command("{command} --corridor 0.5 --detail 1 --step 1")
   })
 }
 
