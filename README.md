@@ -33,19 +33,40 @@ All the tiles are held in memory. Cutting 650 MB of them down to 8 MB, along 300
 
 ## What's proved
 
-These hold for any tiles, once they've been read. The first two are about the bytes that are saved, for every point that a device could look up in them.
+**The tiles.** src/tile_format.stet restates their format for the proofs.
+
+- A tile's heights, holes, unit, spacing and position are read just as its bytes give them.
+- The reader accepts every tile that follows FORMATS.md, and refuses every other. No file can make it panic. Damage that leaves a valid tile with the right checksum can't be seen.
+- Nothing is saved until every tile on the command line has been read and accepted.
+
+**The saved file.** The first two go from the bytes of those tiles to the bytes that are saved, for every point that a device could look up. src/handheld.stet restates how it does that.
 
 - The stored height is never below any tile's height at that point, after changing units and rounding.
 - The point's block is marked incomplete if a tile has a hole there, or if no tile covers it.
-- No file that the command saves is larger than the budget.
+- The file is no larger than the budget. Turning a budget such as `2MiB` into bytes is only tested.
+- Only the `--out` file is ever saved, and not even that if the budget or an input is refused.
 - Changing a height to feet raises it by less than a foot.
-- No file, however damaged, can make the tile reader panic.
+- The cut is asked for detail along every leg of every route that was read. That it keeps that detail is only tested.
+
+**The profiles,** for the ground that the program measures to be in a corridor. That measuring is only tested, so these proofs wouldn't notice a corridor that was too narrow or out of place.
+
+- A leg's rows run from its start to its end, with no gap.
+- A row's height is never below any tile's height in its corridor. It says `INCOMPLETE` if a tile has a hole there, or if no tile covers some of it.
+- A bar is never too short for its row's height, on the scale that it's given.
+- A leg's last line is no lower than any of its rows, and says `INCOMPLETE` if any of them has unmeasured ground.
+
+These end at the text of each row's cells, and of the last line.
 
 ## What's only tested
 
-- Tiles, routes and options are read correctly, and a damaged tile is refused.
-- A block is no higher than its highest point, and isn't marked incomplete without cause.
-- The corridor keeps its detail, spare bytes go to the nearest ground, and a budget is refused only if it's too small.
-- A profile is never lower, or better measured, than the ground in its corridor.
+- A corridor takes in all the ground within its reach. That covers nautical miles, a leg's length, where each row's part of it lies, and the floating-point distances in src/tracks.stet. Random flights, at many scales and all over the map, are compared with a model that has its own geometry.
+- Every route's profile is printed, with its rows lined up under the right leg and its bars on one scale.
+- Routes and options are read correctly, including a budget's units.
+- A block is no higher than its highest point, and isn't marked incomplete without cause. A row has no block from outside its corridor.
+- Every route's corridor keeps its detail, spare bytes go to the nearest ground, and a budget is refused only if it's too small.
 - The file's layout is the one in FORMATS.md. A separate reader in Python checks that.
 - A crash or a power cut leaves the old file or the new one.
+
+## What's checked at run time
+
+Outside the tile reader, nothing is proved about panics. An overflow or a bad index is caught as it happens, and stops the command with exit code 101.
