@@ -28,6 +28,13 @@ test "a corridor that just reaches the valley's walls includes them" {
   expect fly([valley], up_the_valley, 5.0, 100.0)[0].ground.top == 95
 }
 
+test "a small tile's peak doesn't fill the coarse cell that it stands in" {
+  plain = Sketch { spacing: 2000, rows: [[100, 100], [100, 100]] }
+  spire = Sketch { west: 1200, south: 1200, rows: [[9000]] }
+  far_from_it = Track { from: Point(100, 100), to: Point(1000, 100) }
+  expect fly([plain, spire], far_from_it, 20.0, 1000.0)[0].ground == Ground { top: 100 }
+}
+
 test "a leg that goes nowhere has one stretch" {
   expect fly([valley], Track { from: Point(5, 15), to: Point(5, 15) }, 0.0, 10.0)
     == [Stretch { start: 0.0, end: 0.0, ground: Ground { top: 1 } }]
