@@ -92,6 +92,48 @@ test "in the corridor, a block is wider than a tile's cells only if they're all 
   }
 }
 
+test "in the corridor, a peak or a hole spreads by less than one of its own cells" (seed: u64) {
+  sketches = random_sketches(seed)
+  sources = sketches.map(sketch => sketch.tile())
+
+  // This corridor takes in all the tiles.
+  var request = Request { ..random_request(), reach: 200.0 }
+  request.budget = least_budget(sources, request)
+
+  for (square, ground) in read_blocks(cut(sources, request).file) {
+    for x in square.west..square.east {
+      for y in square.south..square.north {
+        nearby = ground_within_a_cell(sketches, x, y)
+        expect nearby.merged(ground) == nearby
+      }
+    }
+  }
+}
+
+// Merges all that may spread to a square meter: each cell that's less than its own width away, and
+// any gap that's that near for every tile under it.
+fn ground_within_a_cell(sketches: [Sketch], x: Int, y: Int) -> Ground {
+  var found = Ground {}, spacings_here = List<Int>()
+  for sketch in sketches {
+    cells = around(x, y, sketch.spacing - 1).intersection(sketch.area())
+    found = found.merged(model_ground([sketch], cells))
+    if sketch.area().overlaps(around(x, y, 0)) { spacings_here.push(sketch.spacing) }
+  }
+
+  finest = spacings_here.min() else 1
+  has_gap = model_ground(sketches, around(x, y, finest - 1)).is_incomplete
+  found.merged(Ground { is_incomplete: has_gap })
+}
+
+fn around(x: Int, y: Int, margin: Int) -> Area {
+  Area {
+    west: i32(x - margin),
+    south: i32(y - margin),
+    east: i32(x + 1 + margin),
+    north: i32(y + 1 + margin),
+  }
+}
+
 test "at any scale, every leg's whole corridor keeps its detail" (seed: u64) {
   region = random_region(seed)
   sources = region.sketches.map(sketch => sketch.tile())

@@ -37,6 +37,15 @@ pub fn Sketch.file(self) -> List<u8> {
 
 pub fn Sketch.tile(self) -> Tile { tiles.decode(@file()) }
 
+pub fn Sketch.area(self) -> Area {
+  Area {
+    west: i32(@west),
+    south: i32(@south),
+    east: i32(@west + @rows[0].size * @spacing),
+    north: i32(@south + @rows.size * @spacing),
+  }
+}
+
 // A few small tiles within 60 m of the origin, which often overlap, leave gaps and have holes.
 pub fn random_sketches(seed: u64) -> List<Sketch> {
   var rng = random.new(seed), sketches = List<Sketch>()
