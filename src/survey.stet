@@ -51,20 +51,17 @@ fn is_covered(sources: [Tile], area: Area) -> Bool {
 pub fn has_finer_detail(sources: [Tile], square: Area) -> Bool {
   var has_tile_edge = false
   for tile in sources {
-    if not has_smaller_cells(tile, square) { continue }
+    has_smaller_cells = tile.area.overlaps(square) and tile.spacing < square.width()
+    if not has_smaller_cells { continue }
     if not tile.is_level_in(square) { return true }
     if not tile.area.encloses(square) { has_tile_edge = true }
   }
 
   if not has_tile_edge { return false }
 
-  // Each tile is level, but the ground may still change where one of them ends.
+  // Those tiles are level, but where one ends, a gap or any other tile may show, however coarse.
   whole = ground_in(sources, square)
-  sources.any(tile => has_smaller_cells(tile, square) and tile.ground_in(square) != whole)
-}
-
-fn has_smaller_cells(tile: Tile, square: Area) -> Bool {
-  tile.area.overlaps(square) and tile.spacing < square.width()
+  sources.any(tile => tile.area.overlaps(square) and tile.ground_in(square) != whole)
 }
 
 // A square, and a run of the tiles that includes all those that overlap it. Most small squares are
