@@ -28,3 +28,7 @@ test "a line that isn't a waypoint is never skipped" {
     problem: :waypoint_expected,
   }
 }
+
+test "a waypoint isn't lost in a comment that ends with a lone CR" {
+  expect parse("route R\n0 0 A\n# The pass\r5 5 Summit\n9 0 B") fails Mistake { line_number: 3, .. }
+}
