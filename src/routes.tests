@@ -1,3 +1,5 @@
+import sim
+
 test "routes are read, past comments, blank lines and an editor's marks" {
   text = "\u{feff}# Summer\r\nroute Rainy Pass\r\n  0 -5\tPuntilla Lake \r\n\r\n70 8 Strip #2\nroute Back\n1 1 A\n2 2 B"
   [first, second] = parse(text) else panic("there are two routes")
@@ -31,4 +33,37 @@ test "a line that isn't a waypoint is never skipped" {
 
 test "a waypoint isn't lost in a comment that ends with a lone CR" {
   expect parse("route R\n0 0 A\n# The pass\r5 5 Summit\n9 0 B") fails Mistake { line_number: 3, .. }
+}
+
+test "whatever ends its lines, a file is read in full or refused" (
+  first: List<(Coordinate, Coordinate)>,
+  second: List<(Coordinate, Coordinate)>,
+) {
+  var written = List<Route>(), lines = List<Text>()
+  for places in [first, second] {
+    between = places.map(((x, y)) => Waypoint { name: "Mile {x}", x, y })
+    strip: List<Waypoint> = [Waypoint { name: "Dghelay Ka’a", x: 0, y: 0 }]
+    route = Route { name: "Loop {written.size}", waypoints: strip + between + strip }
+    lines.push("route {route.name}")
+    for waypoint in route.waypoints {
+      if Sim.below(4) == 1 { lines.push("# A comment") }
+      lines.push("{waypoint.x} {waypoint.y} {waypoint.name}")
+    }
+
+    written.push(route)
+  }
+
+  expect parse(lines.join("\n")) == written and parse(lines.join("\r\n")) == written
+
+  // These are Unicode's other line breaks.
+  at = 1 + Sim.below(lines.size - 1)
+  for ending in ["\r", "\u{b}", "\u{c}", "\u{85}", "\u{2028}", "\u{2029}"] {
+    text = lines[..at].join("\n") + ending + lines[at..].join("\n")
+    routes = parse(text) catch mistake {
+      expect mistake.line_number == at
+      continue
+    }
+
+    expect routes == written
+  }
 }
