@@ -2,6 +2,10 @@
 import ./areas { Coordinate }
 import ./tracks { Point, Track }
 
+// An editor may show these as the end of a line, so what follows one mustn't be lost in a name or a
+// comment.
+const odd_line_breaks = ['\r', '\u{b}', '\u{c}', '\u{85}', '\u{2028}', '\u{2029}']
+
 pub data Waypoint { name: Text, x: Coordinate, y: Coordinate }
 pub data Route { name: Text, waypoints: List<Waypoint> }
 pub data Leg { from: Waypoint, to: Waypoint }
@@ -27,6 +31,7 @@ pub table Problem   | message: Str {
   waypoint_expected | "expected whole meters east and north and a name, such as: 1200 -3400 Rohn"
   off_the_map       | "the waypoint is more than 100,000 km from the map's origin"
   too_few_waypoints | "a route needs at least two waypoints"
+  odd_line_break    | "lines have to end with LF or CR LF"
 }
 
 pub data Mistake { line_number: Int, problem: Problem }
@@ -42,6 +47,10 @@ pub fn parse(text: Str) -> List<Route> fails Mistake {
   for index, whole_line in text.trim_prefix("\u{feff}").lines() {
     line_number = index + 1
     line = whole_line.trim()
+    if line.char_list().any(c => odd_line_breaks.has(c)) {
+      fail Mistake { line_number, problem: :odd_line_break }
+    }
+
     if line.is_empty() or line.starts_with("#") { continue }
 
     if line.words_n(2) is ["route", name] {
