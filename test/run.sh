@@ -34,5 +34,8 @@ ln -s tile link
 expect_exit 2 "$PROGRAM" tile --routes routes --budget 38 --out link
 expect_text err "an input can't also be the output"
 
+ln -s loop loop
+expect_exit 3 "$PROGRAM" tile --routes routes --budget 38 --out loop
+
 expect_exit 0 "$PROGRAM" --help
 expect_text out usage
