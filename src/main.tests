@@ -1,7 +1,7 @@
 // These tests run the real main on a simulated machine.
 import server/scenarios {
-  CommandResult, check_all_or_nothing, check_concurrent, read_file, read_file_bytes, run_command,
-  write_file,
+  CommandResult, check_all_or_nothing, check_concurrent, main_host, read_file, read_file_bytes,
+  run_command, write_file,
 }
 import sim
 import ./fixtures { Sketch }
@@ -278,6 +278,18 @@ test "no profile is printed if the file can't be written" with scenarios {
   with_tool(() => {
     expect run_command("west -r routes -b 1K -o gone/out")
       == refused(3, "gone/out: no such file or folder")
+  })
+}
+
+test "whatever is in the way, an output exits with 3 and an input with 2" with scenarios {
+  path = each("gone/x", "west/x", "card", "card/x", "x".repeat(300))
+  with_tool(() => {
+    write_file("card/x", "old")
+    main_host().edit_disk(disk => { disk.denied = ["card/x"] })
+
+    expect run_command("west -r routes -b 1K -o {path}").exit_code == 3
+    expect run_command("west -r {path} -b 1K -o out").exit_code == 2
+    expect run_command("{path} -r routes -b 1K -o out").exit_code == 2
   })
 }
 
