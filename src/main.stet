@@ -201,7 +201,7 @@ fn read_tile(path: Path, out: Path) -> Tile {
 // Refuses an input that the output would replace.
 fn read_input(path: Path, out: Path) -> List<u8> {
   file = io.read(path) catch e { fail Failure.bad_input("{e.unquoted()}") }
-  is_output = io.is_same_file(path, out) catch e { fail Failure.bad_input("{e.unquoted()}") }
+  is_output = io.is_same_file(path, out) catch e { fail Failure.write_failed("{e.unquoted()}") }
   if is_output {
     fail Failure.bad_input("{path}: an input can't also be the output")
   }
