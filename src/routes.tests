@@ -59,11 +59,6 @@ test "whatever ends its lines, a file is read in full or refused" (
   at = 1 + Sim.below(lines.size - 1)
   for ending in ["\r", "\u{b}", "\u{c}", "\u{85}", "\u{2028}", "\u{2029}"] {
     text = lines[..at].join("\n") + ending + lines[at..].join("\n")
-    routes = parse(text) catch mistake {
-      expect mistake.line_number == at
-      continue
-    }
-
-    expect routes == written
+    expect parse(text) fails Mistake { line_number: at, problem: :odd_line_break }
   }
 }
