@@ -34,6 +34,13 @@ ln -s tile link
 expect_exit 2 "$PROGRAM" tile --routes routes --budget 38 --out link
 expect_text err "an input can't also be the output"
 
+# Standard output goes to the file out, and the chart mustn't share that with the profiles.
+for name in /dev/stdout /dev/fd/1 out; do
+  expect_exit 2 "$PROGRAM" tile --routes routes --budget 38 --out "$name"
+  expect_text err "the profiles are printed there"
+  test ! -s out
+done
+
 ln -s loop loop
 expect_exit 3 "$PROGRAM" tile --routes routes --budget 38 --out loop
 
