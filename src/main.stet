@@ -87,6 +87,9 @@ fn run(options: Options) {
   claim if succeeds { io.save returned _ }
   claim if fails Failure.over_budget(_, _) or fails Failure.bad_input(_) { io.save never called }
 
+  // What's printed can't end up in the file, and take it over the budget.
+  claim before io.save(saved, _, _) { io.is_same_file(standard_output(), saved) returned false }
+
   // Every tile on the command line was read and is undamaged, and what's saved respects its bytes.
   claim before io.save(_, file, _) {
     every name in options.tiles {
@@ -153,6 +156,8 @@ fn run(options: Options) {
     fail Failure.write_failed("the file was written, but the profiles couldn't be printed: {e}")
   }
 }
+
+fn standard_output() -> Path { "/dev/stdout" }
 
 fn write_chart(out: Path, sources: [Tile], request: Request) -> Cut {
   claim before io.save(_, file, _) { file.size <= request.budget }
