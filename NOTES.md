@@ -14,7 +14,7 @@
 6. A damaged tile is refused, and never read as lower ground.
 
 ## Other rules
-- An output file that is also one of the inputs is refused.
+- An output file that is also one of the inputs, or is where the profiles are printed, is refused.
 - An option that's given twice is refused. Several routes go in one file.
 - Block widths are the finest tile's spacing, doubled any number of times, and blocks line up with that tile's cells. Another tile gets blocks that are no wider than its cells. Where those don't line up, a peak or a hole spreads by less than a cell.
 - Ground that's all alike, such as a lake or a large hole, may stay one block even in a corridor.

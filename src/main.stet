@@ -135,6 +135,10 @@ fn run(options: Options) {
   }
 
   out = options.out.path()
+  if is_output(standard_output(), out) {
+    fail Failure.bad_input("{out}: the profiles are printed there, so it can't be the output")
+  }
+
   flights = read_routes(options.routes.path(), out)
   sources = read_tiles(options.tiles, out)
   request = Request {
@@ -156,8 +160,6 @@ fn run(options: Options) {
     fail Failure.write_failed("the file was written, but the profiles couldn't be printed: {e}")
   }
 }
-
-fn standard_output() -> Path { "/dev/stdout" }
 
 fn write_chart(out: Path, sources: [Tile], request: Request) -> Cut {
   claim before io.save(_, file, _) { file.size <= request.budget }
@@ -206,13 +208,18 @@ fn read_tile(path: Path, out: Path) -> Tile {
 // Refuses an input that the output would replace.
 fn read_input(path: Path, out: Path) -> List<u8> {
   file = io.read(path) catch e { fail Failure.bad_input("{e.unquoted()}") }
-  is_output = io.is_same_file(path, out) catch e { fail Failure.write_failed("{e.unquoted()}") }
-  if is_output {
+  if is_output(path, out) {
     fail Failure.bad_input("{path}: an input can't also be the output")
   }
 
   file
 }
+
+fn is_output(path: Path, out: Path) -> Bool {
+  io.is_same_file(path, out) catch e { fail Failure.write_failed("{e.unquoted()}") }
+}
+
+fn standard_output() -> Path { "/dev/stdout" }
 
 fn summary(cut: Cut, options: Options) -> Text {
   block_count = cut.chart.nodes.count(node => not node.is_split())
