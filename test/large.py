@@ -35,6 +35,17 @@ for spelled, budget in [("900K", 900_000), ("900KiB", 921_600), ("1M", 10**6), (
     cut(tiles, diagonal, budget, "--corridor", "0.1", spelled=spelled)
     assert os.path.getsize("chart") > budget - 14, spelled
 
+
+def cpu_seconds(waypoints):
+    before = os.times().children_user
+    cut(tiles, waypoints, 1_000_000, "--corridor", "0.05")
+    return os.times().children_user - before
+
+
+# A track from a GPS has thousands of legs, and each square mustn't be measured against them all.
+one_leg = cpu_seconds(diagonal)
+assert cpu_seconds([(at, at) for at in range(5000, 150_000, 29)]) < 20 * one_leg
+
 # The widest tile and the tallest, with the least spacing and the most, at opposite ends of the map.
 EDGE = 100_000_000
 write_tile("wide", FEET, 1, -EDGE, -EDGE, [[column % 7 - 2000 for column in range(65_535)]])
