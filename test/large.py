@@ -1,5 +1,6 @@
 #!/usr/bin/env python3
 """Runs the built program on a lot of ground, and at the limits of the formats."""
+import math
 import os
 import pathlib
 import subprocess
@@ -44,7 +45,14 @@ def cpu_seconds(waypoints):
 
 # A track from a GPS has thousands of legs, and each square mustn't be measured against them all.
 one_leg = cpu_seconds(diagonal)
-assert cpu_seconds([(at, at) for at in range(5000, 150_000, 29)]) < 20 * one_leg
+steps = range(5000, 150_000, 29)
+for shape, waypoints in {
+    "winding": [(at, 75_000 + int(20_000 * math.sin(at / 7000))) for at in steps],
+    "northward": [(75_000 + int(20_000 * math.sin(at / 7000)), at) for at in steps],
+    "there and back, ten times": [(5000 + abs(at * 20 % 290_000 - 145_000), 75_000) for at in steps],
+    "straight": [(at, at) for at in steps],
+}.items():
+    assert cpu_seconds(waypoints) < 20 * one_leg, shape
 
 # The widest tile and the tallest, with the least spacing and the most, at opposite ends of the map.
 EDGE = 100_000_000
