@@ -1,5 +1,6 @@
 // Decides where a chart gets detail. It chooses only the squares, and never their heights.
 import ./areas { Area }
+import ./bundles { Bundle }
 import ./chart_file
 import ./survey { Site }
 import ./tiles { Tile }
@@ -51,9 +52,10 @@ fn extent_of(sources: [Tile]) -> Area {
 // as the budget has room for.
 pub fn choose_splits(sources: [Tile], bounds: Area, request: Request) -> Set<Area>
     fails OverBudget {
+  require not request.tracks.is_empty()
   claim if succeeds { chart_file.size_for(result.size) <= request.budget }
 
-  var splits = Set<Area>(), queue = Queue {}
+  var splits = Set<Area>(), queue = Queue { legs: Bundle(request.tracks) }
   queue.offer(Site(sources, bounds), sources, request)
   while queue.in_corridor.pop() is some(site) {
     splits.add(site.area)
@@ -73,7 +75,7 @@ pub fn choose_splits(sources: [Tile], bounds: Area, request: Request) -> Set<Are
 }
 
 // The squares that are worth splitting, and haven't been split yet.
-type Queue { in_corridor: List<Site> = [], outlying: Heap<Outlying> = Heap() }
+type Queue { legs: Bundle, in_corridor: List<Site> = [], outlying: Heap<Outlying> = Heap() }
 
 // `remoteness` is how many of its own widths the square is from a corridor. Splitting the least
 // remote first makes blocks grow in proportion to their distance.
@@ -86,7 +88,7 @@ fn Queue.offer(edit self, site: Site, sources: [Tile], request: Request) {
   if square.width() <= request.detail { return }
   if not survey.has_finer_detail(site.tiles(sources), square) { return }
 
-  distance = tracks.nearest_distance(request.tracks, square)
+  distance = @legs.distance_to(square)
   if tracks.is_in_corridor(distance, request.reach) {
     @in_corridor.push(site)
   } else {

@@ -54,7 +54,8 @@ pub fn Track.distance_to(self, area: Area) -> F64 {
   ]
 
   // They meet unless the track is wholly beyond one edge, or the area is wholly to one side of it.
-  is_beyond_an_edge = @gap_to(area) > 0.0
+  (dx, dy) = @beyond_edges(area)
+  is_beyond_an_edge = dx > 0.0 or dy > 0.0
   is_to_one_side =
     corners.all(corner => @side_of(corner) > 0.0) or corners.all(corner => @side_of(corner) < 0.0)
   if not is_beyond_an_edge and not is_to_one_side { return 0.0 }
@@ -68,24 +69,19 @@ pub fn Track.distance_to(self, area: Area) -> F64 {
   distance
 }
 
-// Returns how far the whole track is beyond one of the area's edges, which is negative if it isn't.
-// That's quick to find, and is never more than the distance between them.
-fn Track.gap_to(self, area: Area) -> F64 {
-  max(
-    max(F64(area.west) - max(@from.x, @to.x), min(@from.x, @to.x) - F64(area.east)),
-    max(F64(area.south) - max(@from.y, @to.y), min(@from.y, @to.y) - F64(area.north)),
-  )
+// Returns the distance from the area to the box around the track. That's quick to find, and is
+// never more than the distance to the track.
+pub fn Track.gap_to(self, area: Area) -> F64 {
+  (dx, dy) = @beyond_edges(area)
+  Point(0, 0).distance_to(Point { x: max(dx, 0.0), y: max(dy, 0.0) })
 }
 
-// Returns the distance from the area to the nearest of the tracks.
-pub fn nearest_distance(tracks: [Track], area: Area) -> F64 {
-  likeliest = tracks.min_by(track => track.gap_to(area)) else return F64.infinity()
-  var nearest = likeliest.distance_to(area)
-  for track in tracks {
-    if track.gap_to(area) < nearest { nearest = min(nearest, track.distance_to(area)) }
-  }
-
-  nearest
+// Returns how far the whole track is east or west of the area, and how far north or south. Each is
+// negative if it isn't.
+fn Track.beyond_edges(self, area: Area) -> (F64, F64) {
+  dx = max(F64(area.west) - max(@from.x, @to.x), min(@from.x, @to.x) - F64(area.east))
+  dy = max(F64(area.south) - max(@from.y, @to.y), min(@from.y, @to.y) - F64(area.north))
+  (dx, dy)
 }
 
 // This is positive to the left of the track, and negative to the right.

@@ -36,13 +36,6 @@ test "the distance matches a walk along the track" (from_x: i8, from_y: i8, to_x
   expect (track(from_x, from_y, to_x, to_y).distance_to(square) - nearest).abs() < 0.1
 }
 
-test "skipping distant tracks doesn't change which is nearest" (ends: List<(i8, i8, i8, i8)>) {
-  legs = ends.map(end => track(end.0, end.1, end.2, end.3))
-  var nearest = F64.infinity()
-  for leg in legs { nearest = min(nearest, leg.distance_to(square)) }
-  expect nearest_distance(legs, square) == nearest
-}
-
 // From 0 to about 2^bits, with every magnitude as likely as the next.
 fn any_size(bits: Int) -> Int { Sim.below(1 << Sim.below(bits + 1)) }
 
