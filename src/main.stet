@@ -87,6 +87,12 @@ fn run(options: Options) {
   claim if succeeds { io.save returned _ }
   claim if fails Failure.over_budget(_, _) or fails Failure.bad_input(_) { io.save never called }
 
+  // No input is ever replaced.
+  claim before io.save(saved, _, _) {
+    io.is_same_file(options.routes.path(), saved) returned false
+      and every name in options.tiles { io.is_same_file(name.path(), saved) returned false }
+  }
+
   // What's printed can't end up in the file, and take it over the budget.
   claim before io.save(saved, _, _) { io.is_same_file(standard_output(), saved) returned false }
 
@@ -165,6 +171,11 @@ fn write_chart(out: Path, sources: [Tile], request: Request) -> Cut {
   claim before io.save(_, file, _) { file.size <= request.budget }
   claim before io.save(_, file, _) { handheld.is_safe_everywhere(file, sources) }
 
+  // What's saved is the cut for this very request.
+  claim before io.save(_, file, _) {
+    any cutter.cut(_, asked) returned made { identical(asked, request) and made.file == file }
+  }
+
   cut = cutter.cut(sources, request) catch e { fail Failure.over_budget(e.needed, request.budget) }
   io.save(out, cut.file) catch e { fail Failure.write_failed("{e.unquoted()}") }
   cut
@@ -187,10 +198,15 @@ fn read_tiles(names: [cli.File], out: Path) -> List<Tile> {
     result.size == names.size and every i, name in names { was_read_from(result[i], name.path()) }
   }
 
+  claim if succeeds {
+    every name in names { io.is_same_file(name.path(), out) returned false }
+  }
+
   var sources = List<Tile>()
   for i, name in names {
     invariant sources.size == i
       and every done in 0..i { was_read_from(sources[done], names[done].path()) }
+    invariant every done in 0..i { io.is_same_file(names[done].path(), out) returned false }
 
     sources.push(read_tile(name.path(), out))
   }
