@@ -16,6 +16,14 @@ pub fn to_meters(distance: NauticalMiles) -> F64 {
 
 // Takes a profile for each leg. Their bars share one scale, so that the legs can be compared.
 pub fn describe_route(route: Route, leg_profiles: [List<Stretch>]) -> Text {
+  // What's laid out is the profiles themselves, on a scale that all their heights fit.
+  claim before describe_leg(stretches, scale) {
+    (any profile in leg_profiles { identical(stretches, profile[..]) })
+      and every stretch in stretches {
+        if stretch.ground.top is some(feet) { feet <= scale }
+      }
+  }
+
   full_bar_feet = overall(leg_profiles.flatten()).top else 0
   var text = ""
   for i, leg in route.legs() {
@@ -31,7 +39,7 @@ fn describe_leg(stretches: [Stretch], full_bar_feet: Int) -> Text {
   // Below its heading, the table has a row for each stretch.
   claim before unicode.format_table(rows, _) {
     rows.size == 1 + stretches.size
-      and every i, stretch in stretches { is_row_for(rows[1 + i], stretch) }
+      and every i, stretch in stretches { is_row_for(rows[1 + i], stretch, full_bar_feet) }
   }
 
   // The last line is no lower, or better measured, than any of them.
@@ -45,7 +53,7 @@ fn describe_leg(stretches: [Stretch], full_bar_feet: Int) -> Text {
   "{unicode.format_table(rows, [:right, :right, :right])}{verdict(overall(stretches))}\n"
 }
 
-spec fn is_row_for(cells: [Text], stretch: Stretch) -> Bool {
+spec fn is_row_for(cells: [Text], stretch: Stretch, full_bar_feet: Int) -> Bool {
   [start, end, top, drawing] = cells else return false
   start == miles(stretch.start)
     and end == miles(stretch.end)
@@ -55,6 +63,17 @@ spec fn is_row_for(cells: [Text], stretch: Stretch) -> Bool {
       top == "unknown"
     })
     and (drawing.ends_with("INCOMPLETE") or not stretch.ground.is_incomplete)
+    and is_long_enough(drawing, stretch.ground, full_bar_feet)
+}
+
+spec fn is_long_enough(drawing: Str, ground: Ground, full_bar_feet: Int) -> Bool {
+  every column in 0..bar_width {
+    if full_bar_feet > 0
+        and ground.top is some(feet)
+        and column * full_bar_feet < feet * bar_width {
+      drawing.get(column) == '#'
+    }
+  }
 }
 
 spec fn last_line_for(ground: Ground) -> [u8] {
@@ -76,7 +95,7 @@ fn overall(stretches: [Stretch]) -> Ground {
 }
 
 fn row(stretch: Stretch, full_bar_feet: Int) -> List<Text> {
-  claim is_row_for(result, stretch)
+  claim is_row_for(result, stretch, full_bar_feet)
 
   top = if stretch.ground.top is some(feet) { Int(feet).with_commas() } else { "unknown" }
   [miles(stretch.start), miles(stretch.end), top, bar(stretch.ground, full_bar_feet)]
@@ -87,14 +106,7 @@ fn miles(meters: F64) -> Text { (meters / meters_per_nautical_mile).to_fixed(2) 
 // Bars start at sea level. An incomplete one is drawn to the full width, so that a hole in the data
 // can't look like a pass.
 fn bar(ground: Ground, full_bar_feet: Int) -> Text {
-  // It's never drawn shorter than the ground is high.
-  claim every column in 0..bar_width {
-    if full_bar_feet > 0
-        and ground.top is some(feet)
-        and column * full_bar_feet < feet * bar_width {
-      result.get(column) == '#'
-    }
-  }
+  claim is_long_enough(result, ground, full_bar_feet)
 
   length = if ground.top is some(feet) and feet > 0 {
     (Int(feet) * bar_width).ceil_div(full_bar_feet)
