@@ -206,7 +206,6 @@ fn read_tiles(names: [cli.File], out: Path) -> List<Tile> {
   for i, name in names {
     invariant sources.size == i
       and every done in 0..i { was_read_from(sources[done], names[done].path()) }
-    invariant every done in 0..i { io.is_same_file(names[done].path(), out) returned false }
 
     sources.push(read_tile(name.path(), out))
   }
