@@ -29,7 +29,9 @@ Each row of a profile has the highest block in the corridor around that part of 
 
 If the corridor's detail doesn't fit, the command writes nothing, says what budget would do, and exits with 1. It exits with 2 for a bad option or input, and with 3 if it can't write.
 
-All the tiles are held in memory. Cutting 650 MB of them down to 8 MB, along 300 waypoints, took 15 seconds and 1 GB.
+All the tiles are held in memory. Cutting 640 MB of them down to 8 MB, along 300 waypoints, took 5 seconds and 1 GB. A corridor that's miles wide takes more of both.
+
+Write the file to your computer's own disk, and then copy it to the device. On a FAT or exFAT card, a power cut during the save can lose both the old file and the new.
 
 ## What's proved
 
@@ -45,6 +47,7 @@ All the tiles are held in memory. Cutting 650 MB of them down to 8 MB, along 300
 - The point's block is marked incomplete if a tile has a hole there, or if no tile covers it.
 - The file is no larger than the budget. Turning a budget such as `2MiB` into bytes is only tested.
 - Only the `--out` file is ever saved, and not even that if the budget or an input is refused.
+- It's saved only after the system has said that it isn't a tile on the command line, the file of routes or standard output.
 - Changing a height to feet raises it by less than a foot.
 - The cut is asked for detail along every leg of every route that was read. That it keeps that detail is only tested.
 
@@ -52,7 +55,7 @@ All the tiles are held in memory. Cutting 650 MB of them down to 8 MB, along 300
 
 - A leg's rows run from its start to its end, with no gap.
 - A row's height is never below any tile's height in its corridor. It says `INCOMPLETE` if a tile has a hole there, or if no tile covers some of it.
-- A bar is never too short for its row's height, on the scale that it's given.
+- A bar is never too short for its row's height, and no height is off the end of its scale.
 - A leg's last line is no lower than any of its rows, and says `INCOMPLETE` if any of them has unmeasured ground.
 
 These end at the text of each row's cells, and of the last line.
@@ -65,7 +68,7 @@ These end at the text of each row's cells, and of the last line.
 - A block is no higher than its highest point, and isn't marked incomplete without cause. A row has no block from outside its corridor.
 - Every route's corridor keeps its detail, spare bytes go to the nearest ground, and a budget is refused only if it's too small.
 - The file's layout is the one in FORMATS.md. A separate reader in Python checks that.
-- A crash or a power cut leaves the old file or the new one.
+- A crash leaves the old file or the new one, and so does a power cut if the disk has a journal.
 
 ## What's checked at run time
 
