@@ -274,6 +274,40 @@ test "the output never replaces an input" with scenarios {
   })
 }
 
+// 4 by 4 cells of 600 m. The route below runs along the second row.
+const valley = Sketch {
+  spacing: 600,
+  rows: [
+    [2100, 2400, 2600, 2900],
+    [1100, 1300, 1600, 1800],
+    [2100, 2400, 2600, 2900],
+    [3100, 3150, 3600, 3912],
+  ],
+}
+
+const far = Sketch { west: 20_000, south: 20_000, spacing: 1, rows: [[9020]] }
+
+fn in_the_valley(scene: fn()) {
+  with_tool(() => {
+    write_file("valley.tile", valley.file())
+    write_file("far.tile", far.file())
+    write_file("routes", "route Pass\n300 900 Lake\n2100 900 Mine\n")
+    scene()
+  })
+}
+
+fn not_a_chart(name: Str) -> CommandResult {
+  refused(2, "{name}: it isn't a chart, so it wasn't replaced")
+}
+
+test "forgetting the output's name doesn't destroy the first tile" with scenarios {
+  in_the_valley(() => {
+    expect run_command("--routes routes --budget 64K --out valley.tile far.tile")
+      == not_a_chart("valley.tile")
+    expect read_file_bytes("valley.tile") == valley.file()
+  })
+}
+
 test "no profile is printed if the file can't be written" with scenarios {
   with_tool(() => {
     expect run_command("west -r routes -b 1K -o gone/out")
