@@ -176,9 +176,23 @@ fn write_chart(out: Path, sources: [Tile], request: Request) -> Cut {
     any cutter.cut(_, asked) returned made { identical(asked, request) and made.file == file }
   }
 
+  // Nothing of the pilot's is lost. A cut takes a while, so a look from before it doesn't count.
+  claim before io.save(saved, _, _) {
+    after cutter.cut(_, _) returned _ { was_found_expendable(saved) }
+  }
+
   cut = cutter.cut(sources, request) catch e { fail Failure.over_budget(e.needed, request.budget) }
   io.save(out, cut.file) catch e { fail Failure.write_failed("{e.unquoted()}") }
   cut
+}
+
+// Whether the system has said that there's no regular file here, or else all that was read of it
+// shows that it's empty or a chart.
+spec fn was_found_expendable(path: Path) -> Bool {
+  (any io.stat(looked_at) returned found { looked_at == path and found?.kind != :file })
+    or every contents: List<u8> {
+      if io.holds(path.display(), contents) { contents.is_empty() or contents.starts_with("CUT1") }
+    }
 }
 
 fn read_routes(path: Path, out: Path) -> List<Route> {

@@ -308,6 +308,33 @@ test "forgetting the output's name doesn't destroy the first tile" with scenario
   })
 }
 
+test "a budget that's too small doesn't hide that the output isn't a chart" with scenarios {
+  in_the_valley(() => {
+    write_file("fuel.txt", "CUT\n")
+    expect run_command("valley.tile --routes routes --budget 1 --corridor 0.1 --out fuel.txt")
+      == not_a_chart("fuel.txt")
+    expect read_file("fuel.txt") == "CUT\n"
+  })
+}
+
+test "only an empty file or a chart is replaced, however damaged the rest is" (rest: List<u8>)
+    with scenarios {
+  with_tool(() => {
+    expect run_command("west east -r routes -b 1K -o new").exit_code == 0
+    for start in ["", "C", "CUT", "CUT1", "CUT2", "cut1", " CUT1", "ETL1", "\0\0\0\0"] {
+      for contents in [concat([start]), concat([start, rest])] {
+        write_file("out", contents)
+        reply = run_command("west east -r routes -b 1K -o out")
+        if contents is [] | ['C', 'U', 'T', '1', ..] {
+          expect reply.exit_code == 0 and read_file_bytes("out") == read_file_bytes("new")
+        } else {
+          expect reply == not_a_chart("out") and read_file_bytes("out") == contents
+        }
+      }
+    }
+  })
+}
+
 test "no profile is printed if the file can't be written" with scenarios {
   with_tool(() => {
     expect run_command("west -r routes -b 1K -o gone/out")
