@@ -4,7 +4,6 @@
 - **Are positions on a flat map enough?** The spec names no coordinates. Tiles and routes use whole meters east and north on one flat map, such as Alaska Albers. Latitudes and longitudes have to be projected first.
 - **Should a tight budget blur the route itself?** It doesn't: the command refuses, and says what budget would do. The pilot can ask for less, with `--corridor` or `--detail`.
 - **May one tile fill a hole in another?** It lends its height, but the block stays incomplete, since a coarse tile can miss a peak.
-- **Should `--out` replace a file that isn't a chart?** It does, unless that's one of this run's inputs. So `--out *.tile`, with the output's name forgotten, destroys the first tile. It could refuse any existing file that doesn't begin with `CUT1`.
 - **Should a tile that's far from every route set the blocks' widths?** The finest tile does, wherever it is. One distant cell of 1 m takes the demo's west tile from 78 KB to 266 KB, since its 30 m cells become 16 m blocks. The finest tile in a corridor could set them.
 - **May a waypoint's name begin with a number?** It may, so `2 000 9 700 Lake` is a waypoint at (2, 0) named `9 700 Lake`. Refusing that would also refuse a name such as `40 Mile`.
 
@@ -15,9 +14,11 @@
 4. Along my routes I get the detail that the tiles have, unless I ask for less.
 5. A profile never shows a stretch as lower, or better measured, than the ground in its corridor.
 6. A damaged tile is refused, and never read as lower ground.
+7. A file of mine that has something in it, and isn't a chart, is never replaced.
 
 ## Other rules
 - An output file that is also one of the inputs, or is where the profiles are printed, is refused.
+- An output that isn't a chart, or can't be read, is reported after any bad input, and in place of a budget that's too small.
 - An option that's given twice is refused. Several routes go in one file.
 - Block widths are the finest tile's spacing, doubled any number of times, and blocks line up with that tile's cells. In a corridor, another tile gets blocks that are no wider than its cells. Where those don't line up, a peak or a hole spreads by less than a cell.
 - Where tiles overlap, the higher one counts, so a coarse tile can hide a valley that a finer one shows.

@@ -29,6 +29,8 @@ Each row of a profile has the highest block in the corridor around that part of 
 
 If the corridor's detail doesn't fit, the command writes nothing, says what budget would do, and exits with 1. It exits with 2 for a bad option or input, and with 3 if it can't write.
 
+If `--out` names a regular file, or a link to one, it's replaced only if it's empty or begins with `CUT1`, as a chart does. Any other such file is left alone, and the command exits with 2, or with 3 if it can't read the file.
+
 All the tiles are held in memory. Cutting 640 MB of them down to 8 MB, along 300 waypoints, took 5 seconds and 1 GB. A corridor that's miles wide takes more of both.
 
 Write the file to your computer's own disk, and then copy it to the device. On a FAT or exFAT card, a power cut during the save can lose both the old file and the new.
@@ -48,6 +50,7 @@ Write the file to your computer's own disk, and then copy it to the device. On a
 - The file is no larger than the budget. Turning a budget such as `2MiB` into bytes is only tested.
 - Only the `--out` file is ever saved, and not even that if the budget or an input is refused.
 - It's saved only after the system has said that it isn't a tile on the command line, the file of routes or standard output.
+- A regular file is replaced only if it was empty, or began with `CUT1`, when it was read after the cut. Another program could still change it between that and the save. That an old chart does get replaced is only tested.
 - Changing a height to feet raises it by less than a foot.
 - The cut is asked for detail along every leg of every route that was read. That it keeps that detail is only tested.
 

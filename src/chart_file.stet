@@ -8,7 +8,7 @@ import ./heights { Ground }
 import ./survey
 import ./tiles { Tile }
 
-const magic = "CUT1"
+pub const magic = "CUT1"
 const header_size = 24
 const nodes_per_entry = 32
 const entry_size = 8

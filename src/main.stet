@@ -3,6 +3,7 @@ import cli
 import io
 import settings
 import system
+import ./chart_file
 import ./cutter { Cut }
 import ./handheld
 import ./planner { Request }
@@ -181,7 +182,12 @@ fn write_chart(out: Path, sources: [Tile], request: Request) -> Cut {
     after cutter.cut(_, _) returned _ { was_found_expendable(saved) }
   }
 
-  cut = cutter.cut(sources, request) catch e { fail Failure.over_budget(e.needed, request.budget) }
+  cut = cutter.cut(sources, request) catch e {
+    check_expendable(out)  // A larger budget wouldn't mend this, so it's said first.
+    fail Failure.over_budget(e.needed, request.budget)
+  }
+
+  check_expendable(out)
   io.save(out, cut.file) catch e { fail Failure.write_failed("{e.unquoted()}") }
   cut
 }
@@ -193,6 +199,22 @@ spec fn was_found_expendable(path: Path) -> Bool {
     or every contents: List<u8> {
       if io.holds(path.display(), contents) { contents.is_empty() or contents.starts_with("CUT1") }
     }
+}
+
+fn check_expendable(out: Path) {
+  may_replace = is_expendable(out) catch e { fail Failure.write_failed("{e.unquoted()}") }
+  if not may_replace {
+    fail Failure.bad_input("{out}: it isn't a chart, so it wasn't replaced")
+  }
+}
+
+fn is_expendable(path: Path) -> Bool {
+  // Reading a pipe or a device could wait forever, or use up its bytes.
+  if io.stat(path)?.kind != :file { return true }
+
+  var start = List.filled(chart_file.magic.size, u8(0))
+  size = io.open(path).read_at(0, edit start)
+  size == 0 or start[..size] == chart_file.magic.bytes
 }
 
 fn read_routes(path: Path, out: Path) -> List<Route> {

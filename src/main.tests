@@ -1,4 +1,5 @@
 // These tests run the real main on a simulated machine.
+import file_details
 import server/scenarios {
   CommandResult, check_all_or_nothing, check_concurrent, main_host, read_file, read_file_bytes,
   run_command, write_file,
@@ -13,11 +14,13 @@ import ./tracks { Track }
 const west = Sketch { spacing: 1852, unit: :meters, rows: [[100, 381], [2000, tiles.hole]] }
 const east = Sketch { west: 3704, spacing: 3704, rows: [[2500]] }
 
+const old_chart = "CUT1, from an earlier run"
+
 fn with_tool(scene: fn()) {
   scenarios.run(
     main,
     autostart: false,
-    files: [("routes", "route Pass\n900 900 Lake\n4604 900 Mine\n"), ("out", "old")],
+    files: [("routes", "route Pass\n900 900 Lake\n4604 900 Mine\n"), ("out", old_chart)],
     () => {
       write_file("west", west.file())
       write_file("east", east.file())
@@ -177,7 +180,7 @@ test "one byte too few is refused, and leaves the old file alone" with scenarios
       "nothing was written: these routes need 50 bytes, and the budget is 49. "
         + "Raise --budget, narrow --corridor or allow larger blocks with --detail.",
     )
-    expect read_file("out") == "old"
+    expect read_file("out") == old_chart
     expect run_command("west east -r routes -b 50 -o out").exit_code == 0
   })
 }
@@ -232,7 +235,7 @@ test "a bad input is named, and nothing is written" with scenarios {
     write_file("routes", "route Pass\n0 0 Lake\n")
     expect run_command("west -r routes -b 1K -o out")
       == refused(2, "routes: line 1: a route needs at least two waypoints")
-    expect read_file("out") == "old"
+    expect read_file("out") == old_chart
   })
 }
 
@@ -261,7 +264,7 @@ test "a second file of routes, or a second budget, never replaces the first" wit
       expect reply.exit_code == 2 and reply.stderr.contains(name)
     }
 
-    expect read_file("out") == "old"
+    expect read_file("out") == old_chart
   })
 }
 
@@ -332,6 +335,22 @@ test "only an empty file or a chart is replaced, however damaged the rest is" (r
         }
       }
     }
+  })
+}
+
+test "an output that can be written but not read is left alone" with scenarios {
+  contents = each("", old_chart, "fuel")
+  with_tool(() => {
+    write_file("out", contents)
+    main_host().edit_disk(disk => {
+      with Fs, Disk, FileInfo, FileControl = edit disk { file_details.chmod("out", 0o200) }
+    })
+
+    for budget in ["1", "1K"] {
+      expect run_command("west -r routes -b {budget} -o out") == refused(3, "out: access is denied")
+    }
+
+    expect read_file("out") == contents
   })
 }
 

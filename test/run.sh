@@ -41,6 +41,34 @@ for name in /dev/stdout /dev/fd/1 out; do
   test ! -s out
 done
 
+# A link is judged by the file that it leads to.
+cp tile spare
+ln -s spare to-spare
+expect_exit 2 "$PROGRAM" tile --routes routes --budget 38 --out to-spare
+expect_text err "to-spare: it isn't a chart, so it wasn't replaced"
+test ! -s out
+cmp tile spare
+
+printf CUT1 > damaged
+ln -s damaged to-damaged
+ln -s missing to-missing
+for name in damaged missing; do
+  expect_exit 0 "$PROGRAM" tile --routes routes --budget 38 --out "to-$name"
+  cmp chart "$name"
+done
+
+# What isn't a regular file isn't read.
+for device in /dev/null /dev/zero; do
+  expect_exit 0 "$PROGRAM" tile --routes routes --budget 38 --out "$device"
+done
+
+mkfifo pipe
+mkdir folder
+for name in pipe folder; do
+  expect_exit 3 "$PROGRAM" tile --routes routes --budget 38 --out "$name"
+  expect_exit 1 "$PROGRAM" tile --routes routes --budget 37 --out "$name"
+done
+
 ln -s loop loop
 expect_exit 3 "$PROGRAM" tile --routes routes --budget 38 --out loop
 
