@@ -239,6 +239,19 @@ test "a bad input is named, and nothing is written" with scenarios {
   })
 }
 
+test "a space in a number doesn't move a waypoint" with scenarios {
+  in_the_valley(() => {
+    write_file("routes", "route Pass\n300 900 Lake\n2 100 900 Mine\n")
+    reply = run_command("valley.tile --routes routes --budget 64K --corridor 0.1 --out out.cut")
+    expect reply == refused(
+      2,
+      "routes: line 3: write numbers without spaces, "
+        + "and join a number that begins a name to it, as in 40-Mile",
+    )
+    expect read_file_bytes("out.cut") is none
+  })
+}
+
 test "a bad option is refused" with scenarios {
   with_tool(() => {
     for options in [
