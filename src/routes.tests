@@ -62,3 +62,31 @@ test "whatever ends its lines, a file is read in full or refused" (
     expect parse(text) fails Mistake { line_number: at, problem: :odd_line_break }
   }
 }
+
+// Writes a number as a person might, with or without a plus sign, and with this between thousands.
+fn spelled(number: Int, mark: Str) -> Text {
+  sign = if number >= 0 { sim.one_of(["", "+"]) } else { "" }
+  "{sign}{number.with_commas().replace(",", mark)}"
+}
+
+fn any_coordinate() -> Coordinate {
+  limit = sim.one_of([999, 999_999, areas.max_coordinate])
+  i32(Sim.below(2 * limit + 1) - limit)
+}
+
+test "however its thousands are marked, a waypoint is where it was meant or is refused" (
+  _seed: u64,
+) {
+  for mark in ["", " ", "  ", "\t", "\u{a0}", "\u{202f}", ",", ".", "'"] {
+    for name in ["Mine", "7", "40-Mile", "Mile 101"] {
+      meant = Waypoint { name, x: any_coordinate(), y: any_coordinate() }
+      line = "{spelled(meant.x, mark)} {spelled(meant.y, mark)} {name}"
+      routes = parse("route R\n0 0 A\n{line}") catch mistake {
+        expect mistake.line_number == 3 and mark != ""
+        continue
+      }
+
+      expect routes[0].waypoints[1] == meant
+    }
+  }
+}
