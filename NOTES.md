@@ -5,7 +5,6 @@
 - **Should a tight budget blur the route itself?** It doesn't: the command refuses, and says what budget would do. The pilot can ask for less, with `--corridor` or `--detail`.
 - **May one tile fill a hole in another?** It lends its height, but the block stays incomplete, since a coarse tile can miss a peak.
 - **Should a tile that's far from every route set the blocks' widths?** The finest tile does, wherever it is. One distant cell of 1 m takes the demo's west tile from 78 KB to 266 KB, since its 30 m cells become 16 m blocks. The finest tile in a corridor could set them.
-- **May a waypoint's name begin with a number?** It may, so `2 000 9 700 Lake` is a waypoint at (2, 0) named `9 700 Lake`. Refusing that would also refuse a name such as `40 Mile`.
 
 ## Rules that must always hold
 1. No stored height is below any source height that it covers, even after rounding or changing units, and even where tiles overlap.
@@ -20,6 +19,7 @@
 - An output file that is also one of the inputs, or is where the profiles are printed, is refused.
 - An output that isn't a chart, or can't be read, is reported after any bad input, and in place of a budget that's too small.
 - An option that's given twice is refused. Several routes go in one file.
+- Any Unicode space, such as a no-break space, ends the first word of a waypoint's name. A line with a bad position is refused for that, whatever its name.
 - Block widths are the finest tile's spacing, doubled any number of times, and blocks line up with that tile's cells. In a corridor, another tile gets blocks that are no wider than its cells. Where those don't line up, a peak or a hole spreads by less than a cell.
 - Where tiles overlap, the higher one counts, so a coarse tile can hide a valley that a finer one shows.
 - Ground that's all alike, such as a lake or a large hole, may stay one block even in a corridor.

@@ -252,6 +252,29 @@ test "a space in a number doesn't move a waypoint" with scenarios {
   })
 }
 
+test "a route's name may begin with a number, and a waypoint's may have one" with scenarios {
+  stdout = """
+    Wrote 56 of 56 bytes. Blocks: 10 (0 incomplete).
+    Each row has the highest ground within 0.10 nm of that part of the leg.
+
+    40 Mile, leg 1: 40-Mile to 7
+    from nm  to nm  top ft
+       0.00   0.65   1,600  ####################################
+    Highest: 1,600 ft.
+
+    40 Mile, leg 2: 7 to Mile 101
+    from nm  to nm  top ft
+       0.00   0.32   1,800  ########################################
+    Highest: 1,800 ft.
+
+    """
+  in_the_valley(() => {
+    write_file("routes", "route 40 Mile\n300 900 40-Mile\n1500 900 7\n2100 900 Mile 101\n")
+    expect run_command("valley.tile --routes routes --budget 56 --corridor 0.1 --out out.cut")
+      == CommandResult { stdout }
+  })
+}
+
 test "a bad option is refused" with scenarios {
   with_tool(() => {
     for options in [

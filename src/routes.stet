@@ -1,4 +1,5 @@
 // Reads the pilot's routes. FORMATS.md has the layout of their file.
+import unicode
 import ./areas { Coordinate }
 import ./tracks { Point, Track }
 
@@ -32,6 +33,7 @@ pub table Problem   | message: Str {
   off_the_map       | "the waypoint is more than 100,000 km from the map's origin"
   too_few_waypoints | "a route needs at least two waypoints"
   odd_line_break    | "lines have to end with LF or CR LF"
+  loose_number      | "write numbers without spaces, and join a number that begins a name to it, as in 40-Mile"
 }
 
 pub data Mistake { line_number: Int, problem: Problem }
@@ -73,7 +75,17 @@ pub fn parse(text: Str) -> List<Route> fails Mistake {
 
 fn parse_waypoint(line: Str) -> Waypoint fails Problem {
   [east, north, name] = line.words_n(3) else fail :waypoint_expected
-  Waypoint { name, x: parse_coordinate(east), y: parse_coordinate(north) }
+  waypoint = Waypoint { name, x: parse_coordinate(east), y: parse_coordinate(north) }
+
+  // `2 100 900 Mine` could be Mine at (2100, 900), or 900 Mine at (2, 100).
+  if unicode.words(name) is [first, _, ..] and is_whole_number(first) { fail :loose_number }
+  waypoint
+}
+
+// Unlike `to_int`, this takes any number of digits.
+fn is_whole_number(word: Str) -> Bool {
+  digits = word.strip_prefix("+") else word.trim_prefix("-")
+  not digits.is_empty() and digits.bytes.all(byte => byte.is_digit())
 }
 
 fn parse_coordinate(word: Str) -> Coordinate fails Problem {

@@ -63,6 +63,20 @@ test "whatever ends its lines, a file is read in full or refused" (
   }
 }
 
+test "a name of several words can't begin with a number" {
+  number = each("40", "+40", "-40", "000", "9".repeat(30))
+  rest = each(" Mile", "\tMile", "\u{a0}Mile", " 700 Lake", " 7")
+  expect parse("route R\n0 0 A\n1 1 {number}{rest}") fails Mistake {
+    line_number: 3,
+    problem: :loose_number,
+  }
+}
+
+test "any other name may have a number in it" {
+  name = each("7", "-7", "40-Mile Creek", "Mile 101", "3rd Lake", "1.5 Mile", "- Mine", "+-4 Mine")
+  expect parse("route R\n0 0 A\n1 1 {name} ")[0].waypoints[1] == Waypoint { name, x: 1, y: 1 }
+}
+
 // Writes a number as a person might, with or without a plus sign, and with this between thousands.
 fn spelled(number: Int, mark: Str) -> Text {
   sign = if number >= 0 { sim.one_of(["", "+"]) } else { "" }
