@@ -185,6 +185,47 @@ test "one byte too few is refused, and leaves the old file alone" with scenarios
   })
 }
 
+fn valley_profile(summary: Str, corridor: Str) -> CommandResult {
+  stdout = """
+    {summary}
+    Each row has the highest ground within {corridor} nm of that part of the leg.
+
+    Pass, leg 1: Lake to Mine
+    from nm  to nm  top ft
+       0.00   0.97   1,800  ########################################
+    Highest: 1,800 ft.
+
+    """
+  CommandResult { stdout }
+}
+
+test "a distant tile costs only the splits of a larger root" with scenarios {
+  in_the_valley(() => {
+    options = "--routes routes --corridor 0.1 --out out.cut"
+    expect run_command("valley.tile --budget 56 {options}")
+      == valley_profile("Wrote 56 of 56 bytes. Blocks: 10 (0 incomplete).", "0.10")
+    expect run_command("valley.tile far.tile --budget 80 {options}")
+      == valley_profile("Wrote 80 of 80 bytes. Blocks: 22 (12 incomplete).", "0.10")
+  })
+}
+
+test "a tile is distant only if it's beyond the corridor by more than two cells" with scenarios {
+  in_the_valley(() => {
+    command = "valley.tile spire.tile --routes routes --budget 56 --corridor 0 --out out.cut"
+    write_file("spire.tile", Sketch { west: 1100, south: 2100, rows: [[9012]] }.file())
+    expect run_command(command) == refused(
+      1,
+      "nothing was written: these routes need 80 bytes, and the budget is 56. "
+        + "Raise --budget, narrow --corridor or allow larger blocks with --detail.",
+    )
+    expect read_file_bytes("out.cut") is none
+
+    write_file("spire.tile", Sketch { west: 1100, south: 2101, rows: [[9016]] }.file())
+    expect run_command(command)
+      == valley_profile("Wrote 56 of 56 bytes. Blocks: 10 (0 incomplete).", "0.00")
+  })
+}
+
 test "a budget's units are powers of 1,000, or of 1,024 if they have an i" with scenarios {
   with_tool(() => {
     for (budget, bytes) in [
