@@ -173,3 +173,79 @@ test "the order of the tiles doesn't matter" (seed: u64) {
 
   expect cut(sources, request).file == cut(sources.reversed(), request).file
 }
+
+test "any tile that's far away adds at most one split for each doubling of the root" (seed: u64) {
+  sketches = random_sketches(seed)
+  start = Point(sketches[0].west, sketches[0].south)
+  var request = random_request()
+  request.tracks[0].from = start
+
+  // It's to the northeast, so that the root keeps its corner.
+  far = Sketch {
+    ..random_sketches(seed +% 1)[0],
+    west: 1000 + Sim.below(1_000_000),
+    south: 1000 + Sim.below(1_000_000),
+    spacing: 1 + Sim.below(sketches[0].spacing),
+  }
+
+  without = least_chart(sketches, request)
+  with_far = least_chart(sketches + [far], request)
+  added_splits = max(Int(with_far.split_count) - without.split_count, 0)
+  expect without.bounds().width() << added_splits <= with_far.bounds().width()
+}
+
+fn least_chart(sketches: [Sketch], request: Request) -> Chart {
+  sources = sketches.map(sketch => sketch.tile())
+  cut(sources, Request { ..request, budget: least_budget(sources, request) }).chart
+}
+
+// The 2 microns are for this model's own rounding.
+fn model_nearby(sketches: [Sketch], request: Request) -> List<Sketch> {
+  widest = sketches.map(sketch => sketch.spacing).max() else never
+  sketches.filter(sketch => request.tracks.any(leg => {
+    model_distance(leg, 0.0, model_length(leg), sketch.area())
+      <= request.reach + F64(2 * widest) + 2e-6
+  }))
+}
+
+test "with any budget, blocks are whole cells of the finest tile that isn't distant" (seed: u64) {
+  region = random_region(seed)
+  sources = region.sketches.map(sketch => sketch.tile())
+  for _ in 0..10 {
+    legs = List.filled_by(1 + Sim.below(2), _ => {
+      from = region.random_waypoint()
+      Track { from, to: sim.one_of([from, region.random_waypoint()]) }
+    })
+
+    reach = F64(region.random_reach())
+    request = Request { tracks: legs, reach, detail: 1, budget: Int.max_value() }
+    var candidates = model_nearby(region.sketches, request)
+    if candidates.is_empty() { candidates = region.sketches }
+    finest = candidates.sorted_by(sketch => (sketch.spacing, sketch.west, sketch.south))[0]
+
+    for (square, _) in read_blocks(cut(sources, request).file) {
+      for edge in [square.west, square.east] { expect (edge - finest.west) % finest.spacing == 0 }
+      for edge in [square.south, square.north] {
+        expect (edge - finest.south) % finest.spacing == 0
+      }
+
+      expect square.width() == finest.spacing
+        or not region.sketches.any(sketch => hides_detail(square, sketch))
+    }
+  }
+}
+
+test "a distant tile's peaks and holes never spread into a corridor" (seed: u64) {
+  sketches = random_sketches(seed)
+  for _ in 0..10 {
+    request = random_request()
+    nearby = model_nearby(sketches, request)
+    for node in least_chart(sketches, request).nodes {
+      ground = node.block else continue
+      if request.tracks[0].distance_to(node.area) > request.reach { continue }
+
+      most = model_ground(nearby, node.area)
+      expect most.merged(ground) == most
+    }
+  }
+}
