@@ -4,7 +4,6 @@
 - **Are positions on a flat map enough?** The spec names no coordinates. Tiles and routes use whole meters east and north on one flat map, such as Alaska Albers. Latitudes and longitudes have to be projected first.
 - **Should a tight budget blur the route itself?** It doesn't: the command refuses, and says what budget would do. The pilot can ask for less, with `--corridor` or `--detail`.
 - **May one tile fill a hole in another?** It lends its height, but the block stays incomplete, since a coarse tile can miss a peak.
-- **Should a tile that's far from every route set the blocks' widths?** The finest tile does, wherever it is. One distant cell of 1 m takes the demo's west tile from 78 KB to 266 KB, since its 30 m cells become 16 m blocks. The finest tile in a corridor could set them.
 
 ## Rules that must always hold
 1. No stored height is below any source height that it covers, even after rounding or changing units, and even where tiles overlap.
@@ -14,13 +13,17 @@
 5. A profile never shows a stretch as lower, or better measured, than the ground in its corridor.
 6. A damaged tile is refused, and never read as lower ground.
 7. A file of mine that has something in it, and isn't a chart, is never replaced.
+8. No stored height is below any tile that I gave, and no hole is hidden, however distant the tile.
 
 ## Other rules
 - An output file that is also one of the inputs, or is where the profiles are printed, is refused.
 - An output that isn't a chart, or can't be read, is reported after any bad input, and in place of a budget that's too small.
 - An option that's given twice is refused. Several routes go in one file.
 - Any Unicode space, such as a no-break space, ends the first word of a waypoint's name. A line with a bad position is refused for that, whatever its name.
-- Block widths are the finest tile's spacing, doubled any number of times, and blocks line up with that tile's cells. In a corridor, another tile gets blocks that are no wider than its cells. Where those don't line up, a peak or a hole spreads by less than a cell.
+- A tile is distant if all of it is farther from every leg than the corridor's reach plus twice the widest spacing of any tile given. A tile at exactly that distance, to the micron, isn't distant.
+- Block widths are the spacing of the finest tile that isn't distant, doubled any number of times, and blocks line up with that tile's cells. If every tile is distant, it's the finest of all. A tie goes to the tile that's farthest west, and then south.
+- No block is narrower than that spacing, however much budget is left, so a distant tile may lose its finer detail.
+- In a corridor, another tile gets blocks that are no wider than its cells. Where those don't line up, a peak or a hole spreads by less than a cell.
 - Where tiles overlap, the higher one counts, so a coarse tile can hide a valley that a finer one shows.
 - Ground that's all alike, such as a lake or a large hole, may stay one block even in a corridor.
 - All the budget is used while there's detail left to keep. Outside the corridors, the next block to be split is the one that's widest for its distance from them.

@@ -33,6 +33,8 @@ If `--out` names a regular file, or a link to one, it's replaced only if it's em
 
 Write a waypoint's numbers without spaces. If its name has several words, the first can't be only digits, with or without a sign, since `2 100 900 Mine` could mean two places. So write `40 Mile` as `40-Mile`. The names `7` and `Mile 101` are fine, and so is `route 40 Mile`. That leaves `2 100 900`, with the name forgotten, as a waypoint named `900` at (2, 100).
 
+You can name all your tiles without sorting them. The finest one that isn't distant sets the smallest block. A tile is distant if it's beyond every corridor by more than twice the widest spacing of any tile that you name. It's still checked, and lends its heights and holes to the blocks over it, but its own cells don't set their widths unless every tile is distant.
+
 All the tiles are held in memory. Cutting 640 MB of them down to 8 MB, along 300 waypoints, took 5 seconds and 1 GB. A corridor that's miles wide takes more of both.
 
 Write the file to your computer's own disk, and then copy it to the device. On a FAT or exFAT card, a power cut during the save can lose both the old file and the new.
@@ -45,7 +47,7 @@ Write the file to your computer's own disk, and then copy it to the device. On a
 - The reader accepts every tile that follows FORMATS.md, and refuses every other. No file can make it panic. Damage that leaves a valid tile with the right checksum can't be seen.
 - Nothing is saved until every tile on the command line has been read and accepted.
 
-**The saved file.** The first two go from the bytes of those tiles to the bytes that are saved, for every point that a device could look up. src/handheld.stet restates how it does that.
+**The saved file.** The first two go from the bytes of those tiles, however distant, to the bytes that are saved, for every point that a device could look up. src/handheld.stet restates how it does that.
 
 - The stored height is never below any tile's height at that point, after changing units and rounding.
 - The point's block is marked incomplete if a tile has a hole there, or if no tile covers it.
@@ -69,9 +71,10 @@ These end at the text of each row's cells, and of the last line.
 
 - A corridor takes in all the ground within its reach. That covers nautical miles, a leg's length, where each row's part of it lies, and the floating-point distances in src/tracks.stet. Random flights, at many scales and all over the map, are compared with a model that has its own geometry.
 - Every route's profile is printed, with its rows lined up under the right leg and its bars on one scale.
-- Routes and options are read correctly, including a budget's units.
+- Routes and options are read correctly, including a budget's units, and a waypoint with spaces in its numbers is refused.
 - A block is no higher than its highest point, and isn't marked incomplete without cause. A row has no block from outside its corridor.
 - Every route's corridor keeps its detail, spare bytes go to the nearest ground, and a budget is refused only if it's too small.
+- The finest tile that isn't distant sets the blocks' widths. A fine tile that's far away costs only the splits of a larger root. At full detail, a distant tile's peaks and holes stay out of the corridors.
 - The file's layout is the one in FORMATS.md. A separate reader in Python checks that.
 - A crash leaves the old file or the new one, and so does a power cut if the disk has a journal.
 

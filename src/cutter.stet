@@ -18,8 +18,12 @@ pub fn cut(sources: [Tile], request: Request) -> Cut fails OverBudget {
     result.chart.is_safe_for(sources) and result.chart.encloses(sources)
   }
 
-  bounds = planner.bounds_around(sources)
-  chart = Chart(sources, bounds, planner.choose_splits(sources, bounds, request))
+  grid = planner.grid_tile(sources, request)
+  bounds = planner.bounds_around(sources, grid)
+
+  // A distant tile may have finer cells than the grid, but gets no smaller blocks.
+  on_grid = Request { ..request, detail: max(request.detail, grid.spacing) }
+  chart = Chart(sources, bounds, planner.choose_splits(sources, bounds, on_grid))
   file = chart_file.encode(chart)
   proof chart_file.lookups_are_safe(file, chart, sources)
   Cut { chart, file }

@@ -194,6 +194,19 @@ test "any tile that's far away adds at most one split for each doubling of the r
   expect without.bounds().width() << added_splits <= with_far.bounds().width()
 }
 
+test "a distant tile lends its height to a block that's as wide as the grid's cells" {
+  valley = Sketch { spacing: 600, rows: [[1100, 1300]] }
+  far = Sketch { west: 20_000, south: 20_000, spacing: 1, rows: [[9020]] }
+  leg = Track { from: Point(300, 300), to: Point(900, 300) }
+  request = Request { tracks: [leg], reach: 0.0, detail: 1, budget: Int.max_value() }
+  expect read_blocks(cut([valley.tile(), far.tile()], request).file).has(
+    (
+      Area { west: 19_800, south: 19_800, east: 20_400, north: 20_400 },
+      Ground { top: 9020, is_incomplete: true },
+    )
+  )
+}
+
 fn least_chart(sketches: [Sketch], request: Request) -> Chart {
   sources = sketches.map(sketch => sketch.tile())
   cut(sources, Request { ..request, budget: least_budget(sources, request) }).chart

@@ -16,19 +16,35 @@ pub data Request {
 // The smallest file that has full detail in the corridors is larger than the budget.
 pub data OverBudget { needed: Int }
 
+// Returns the tile whose cells are the smallest blocks: the finest that isn't distant, or the
+// finest of all if they all are.
+pub fn grid_tile(sources: [Tile], request: Request) -> read Tile {
+  require not sources.is_empty(), not request.tracks.is_empty()
+
+  // A block that's as wide as the widest cell can't reach across this margin, even on its diagonal.
+  margin = 2 * (sources.map(tile => tile.spacing).max() else never)
+  limit = request.reach + F64(margin)
+  legs = Bundle(request.tracks)
+  sources.min_by(tile => {
+    // The search can skip any leg that's plainly beyond the limit.
+    is_distant = tracks.is_beyond(legs.distance_to(tile.area, limit + 1.0), limit)
+
+    // The position breaks ties, so that the order of the tiles doesn't matter.
+    (is_distant, tile.spacing, tile.area.west, tile.area.south)
+  }) else never
+}
+
 // Returns a square around all the tiles. Halving it again and again arrives at the very cells of
-// the finest tile, so that those needn't be blurred.
-pub fn bounds_around(sources: [Tile]) -> Area {
+// `grid`, so that those needn't be blurred.
+pub fn bounds_around(sources: [Tile], grid: Tile) -> Area {
   require not sources.is_empty()
   claim every tile in sources { result.encloses(tile.area) }
 
-  // The position breaks ties, so that the order of the tiles doesn't matter.
-  finest = sources.min_by(tile => (tile.spacing, tile.area.west, tile.area.south)) else never
   extent = extent_of(sources)
-  west = extent.west - (Int(extent.west) - finest.area.west).floor_mod(finest.spacing)
-  south = extent.south - (Int(extent.south) - finest.area.south).floor_mod(finest.spacing)
+  west = extent.west - (Int(extent.west) - grid.area.west).floor_mod(grid.spacing)
+  south = extent.south - (Int(extent.south) - grid.area.south).floor_mod(grid.spacing)
 
-  var side: Int = finest.spacing
+  var side: Int = grid.spacing
   while west + side < extent.east or south + side < extent.north { side *= 2 }
   Area { west: i32(west), south: i32(south), east: i32(west + side), north: i32(south + side) }
 }

@@ -25,8 +25,29 @@ fn block_widths(request: Request) -> List<Int> {
 test "the bounds line up with the finest tile" {
   coarse = Sketch { west: -95, south: -95, spacing: 90, rows: [[1]] }.tile()
   fine = Sketch { west: 3, south: 5, rows: [[1, 2]] }.tile()
-  expect bounds_around([coarse, fine]) == Area { west: -97, south: -95, east: 63, north: 65 }
-  expect bounds_around([coarse]) == coarse.area
+  expect grid_tile([coarse, fine], along_the_south(0)).area == fine.area
+  expect bounds_around([coarse, fine], fine) == Area { west: -97, south: -95, east: 63, north: 65 }
+  expect bounds_around([coarse], coarse) == coarse.area
+}
+
+// Whether a 1 m tile at (x, y) sets the grid, in place of a 600 m tile at the start of the leg.
+fn sets_the_grid(x: Int, y: Int, from: (Int, Int), to: (Int, Int), reach: F64) -> Bool {
+  coarse = Sketch { west: from.0, south: from.1, spacing: 600, rows: [[1]] }.tile()
+  fine = Sketch { west: x, south: y, spacing: 1, rows: [[2]] }.tile()
+  leg = Track { from: Point(from.0, from.1), to: Point(to.0, to.1) }
+  grid_tile([coarse, fine], Request { tracks: [leg], reach, detail: 1, budget: 0 }).spacing == 1
+}
+
+test "a tile at exactly the limit isn't distant, and one that's barely beyond it is" {
+  at = each(0, -99_000_000, 77_777_777)
+  expect sets_the_grid(at + 1200, at, (at - 900, at), (at, at), 0.0)
+  expect not sets_the_grid(at + 1200, at + 1, (at - 900, at), (at, at), 0.0)
+
+  // This corner is 2,126 m abeam of a slanting leg.
+  from = (at, at + 40_000)
+  to = (at + 30_000, at)
+  expect sets_the_grid(at + 4_000, at + 38_210, from, to, 926.0)
+  expect not sets_the_grid(at + 4_001, at + 38_209, from, to, 926.0)
 }
 
 test "the corridor keeps its cells, or the budget is refused" {

@@ -4,6 +4,7 @@ import ./areas { Area }
 // Rounding errors are under a micron anywhere on the map. Allowing a millimeter for them means that
 // ground at the very edge of a corridor counts as inside it.
 const tolerance = 0.001
+const micron = 1e-6
 
 pub data Point { x: F64, y: F64 }
 pub data Track { from: Point, to: Point }
@@ -91,6 +92,10 @@ fn Track.side_of(self, point: Point) -> F64 {
 
 // Whether ground at this distance from a track is in a corridor that extends `reach` all around it.
 pub fn is_in_corridor(distance: F64, reach: F64) -> Bool { distance <= reach + tolerance }
+
+// Whether a distance is over the limit by more than a rounding error. A millimeter would be too
+// much here, since a point that's 1,200 m east and 1 m north is only 0.4 mm beyond 1,200 m.
+pub fn is_beyond(distance: F64, limit: F64) -> Bool { distance > limit + micron }
 
 // Whether the track's corridor takes in any ground outside the area.
 pub fn Track.corridor_leaves(self, area: Area, reach: F64) -> Bool {

@@ -9,6 +9,10 @@ import sys
 import zlib
 
 DEMO = pathlib.Path(__file__).resolve().parent.parent / "demo"
+sys.dont_write_bytecode = True
+sys.path.insert(0, str(DEMO))
+from make_tiles import FEET, write_tile
+
 MICRONS = [1_000_000, 100_000, 304_800]
 
 
@@ -62,3 +66,13 @@ assert look_up(chart, 9_000, 11_800)[2] == 30
 assert look_up(chart, 18_000, 9_800)[2] == 15
 assert look_up(chart, 28_000, 6_200)[2] == 60
 assert look_up(chart, 500, 500)[2] >= 240
+
+# The west tile needs 77,990 bytes. A distant 1 m tile doubles the root twice, which adds two splits.
+write_tile("far.tile", FEET, 1, 100_000, 100_000, [[9020]])
+options = ["--routes", DEMO / "routes.txt", "--budget", "78002", "--out", "chart"]
+command = [os.environ["PROGRAM"], "west.tile", "far.tile", *options]
+subprocess.run(command, check=True, stdout=subprocess.DEVNULL)
+
+chart = pathlib.Path("chart").read_bytes()
+assert look_up(chart, 9_000, 11_800)[2] == 30
+assert look_up(chart, 100_000, 100_000)[:2] == (9020, True)
