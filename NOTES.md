@@ -1,9 +1,7 @@
 # Notes
 
 ## Open questions
-- **Are positions on a flat map enough?** The spec names no coordinates. Tiles and routes use whole meters east and north on one flat map, such as Alaska Albers. Latitudes and longitudes have to be projected first.
-- **Should a tight budget blur the route itself?** It doesn't: the command refuses, and says what budget would do. The pilot can ask for less, with `--corridor` or `--detail`.
-- **May one tile fill a hole in another?** It lends its height, but the block stays incomplete, since a coarse tile can miss a peak.
+None.
 
 ## Rules that must always hold
 1. No stored height is below any source height that it covers, even after rounding or changing units, and even where tiles overlap.
@@ -16,6 +14,9 @@
 8. No stored height is below any tile that I gave, and no hole is hidden, however distant the tile.
 
 ## Other rules
+- Tiles and routes use whole meters east and north on one flat map, such as Alaska Albers. Latitudes and longitudes have to be projected first.
+- A budget that's too tight for the detail asked for is refused, and never blurs the route. The pilot can ask for less, with `--corridor` or `--detail`.
+- One tile doesn't clear another's hole. It lends its height, but the block stays incomplete, since a coarse tile can miss a peak.
 - An output file that is also one of the inputs, or is where the profiles are printed, is refused.
 - An output that isn't a chart, or can't be read, is reported after any bad input, and in place of a budget that's too small.
 - An option that's given twice is refused. Several routes go in one file.
