@@ -212,12 +212,12 @@ fn least_chart(sketches: [Sketch], request: Request) -> Chart {
   cut(sources, Request { ..request, budget: least_budget(sources, request) }).chart
 }
 
-// The 2 microns are for this model's own rounding.
+// Returns the tiles that aren't distant, which NOTES.md says is measured to the micron.
 fn model_nearby(sketches: [Sketch], request: Request) -> List<Sketch> {
   widest = sketches.map(sketch => sketch.spacing).max() else never
   sketches.filter(sketch => request.tracks.any(leg => {
     model_distance(leg, 0.0, model_length(leg), sketch.area())
-      <= request.reach + F64(2 * widest) + 2e-6
+      <= request.reach + F64(2 * widest) + 1e-6
   }))
 }
 

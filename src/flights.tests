@@ -104,7 +104,7 @@ pub fn model_distance(leg: Track, start: F64, end: F64, area: Area) -> F64 {
     }
   }
 
-  distance_after(leg, low, area)
+  min(distance_after(leg, low, area), distance_after(leg, high, area))
 }
 
 fn distance_after(leg: Track, flown: F64, area: Area) -> F64 {
