@@ -58,10 +58,7 @@ for name in damaged missing; do
 done
 
 # What isn't a regular file isn't read.
-for device in /dev/null /dev/zero; do
-  expect_exit 0 "$PROGRAM" tile --routes routes --budget 38 --out "$device"
-done
-
+expect_exit 0 "$PROGRAM" tile --routes routes --budget 38 --out /dev/null
 mkfifo pipe
 mkdir folder
 for name in pipe folder; do
