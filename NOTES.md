@@ -12,10 +12,13 @@ None.
 6. A damaged tile is refused, and never read as lower ground.
 7. A file of mine that has something in it, and isn't a chart, is never replaced.
 8. No stored height is below any tile that I gave, and no hole is hidden, however distant the tile.
+9. Anywhere in my corridors, the stored height is at most the printed tolerance above the finest chart's. Within the corridor's reach of a strip, it's the same as the finest chart's.
+10. Anywhere in my corridors, ground is marked incomplete, or has no height, just where the finest chart says so.
+11. No tolerance lowers any ground, hides a hole or takes the file over my budget.
 
 ## Other rules
 - Tiles and routes use whole meters east and north on one flat map, such as Alaska Albers. Latitudes and longitudes have to be projected first.
-- A budget that's too tight for the detail asked for is refused, and never blurs the route. The pilot can ask for less, with `--corridor` or `--detail`.
+- A budget that's too tight for the detail asked for is refused, and never blurs the route. The pilot can ask for less, with `--corridor`, `--detail`, `--tolerance` or `--fit`. The refusal suggests `--fit`, unless that was given.
 - One tile doesn't clear another's hole. It lends its height, but the block stays incomplete, since a coarse tile can miss a peak.
 - An output file that is also one of the inputs, or is where the profiles are printed, is refused.
 - An output that isn't a chart, or can't be read, is reported after any bad input, and in place of a budget that's too small.
@@ -27,7 +30,11 @@ None.
 - In a corridor, another tile gets blocks that are no wider than its cells. Where those don't line up, a peak or a hole spreads by less than a cell.
 - Where tiles overlap, the higher one counts, so a coarse tile can hide a valley that a finer one shows.
 - Ground that's all alike, such as a lake or a large hole, may stay one block even in a corridor.
-- All the budget is used while there's detail left to keep. Outside the corridors, the next block to be split is the one that's widest for its distance from them.
+- The finest chart is what the same command would write with an unlimited budget, and without `--tolerance` or `--fit`.
+- A square is level if the finest chart's blocks in it, even those outside the corridors, are all complete or all incomplete, and either have no heights or all have heights within the tolerance of each other, in stored feet. With either option, a level square is never split. So even a tolerance of 0 can merge blocks.
+- The tolerance is 0 for a square that's within the corridor's reach of a strip, or touches that circle, to the micron. Only the word `strip`, in lowercase at the start of a waypoint's line, makes a strip.
+- `--fit` takes the least tolerance at which the corridors fit, up to `--tolerance` or else 32,000 ft, and writes and prints just what that tolerance would. If none fits, the refusal gives the bytes needed at the most.
+- All the budget is used while there's detail left to keep, in squares that aren't level. Outside the corridors, the next block to be split is the one that's widest for its distance from them.
 - A route may leave the tiles. Those stretches are incomplete, and their height is `unknown` if nothing near them was measured.
 - Ground that only touches the edge of a corridor counts as inside it.
 - A route's bars share one scale, from sea level to its highest point. An incomplete row is filled to the full width with `?`.
