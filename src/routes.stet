@@ -7,7 +7,7 @@ import ./tracks { Point, Track }
 // comment.
 const odd_line_breaks = ['\r', '\u{b}', '\u{c}', '\u{85}', '\u{2028}', '\u{2029}']
 
-pub data Waypoint { name: Text, x: Coordinate, y: Coordinate }
+pub data Waypoint { name: Text, x: Coordinate, y: Coordinate, is_strip: Bool = false }
 pub data Route { name: Text, waypoints: List<Waypoint> }
 pub data Leg { from: Waypoint, to: Waypoint }
 
@@ -74,8 +74,9 @@ pub fn parse(text: Str) -> List<Route> fails Mistake {
 }
 
 fn parse_waypoint(line: Str) -> Waypoint fails Problem {
-  [east, north, name] = line.words_n(3) else fail :waypoint_expected
-  waypoint = Waypoint { name, x: parse_coordinate(east), y: parse_coordinate(north) }
+  (is_strip, rest) = if line.words_n(2) is ["strip", after] { (true, after) } else { (false, line) }
+  [east, north, name] = rest.words_n(3) else fail :waypoint_expected
+  waypoint = Waypoint { name, x: parse_coordinate(east), y: parse_coordinate(north), is_strip }
 
   // `2 100 900 Mine` could be Mine at (2100, 900), or 900 Mine at (2, 100).
   if unicode.words(name) is [first, _, ..] and is_whole_number(first) { fail :loose_number }

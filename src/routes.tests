@@ -77,6 +77,38 @@ test "any other name may have a number in it" {
   expect parse("route R\n0 0 A\n1 1 {name} ")[0].waypoints[1] == Waypoint { name, x: 1, y: 1 }
 }
 
+test "any waypoint may be a strip, but only by a word before its position" {
+  route = parse("route strip\nstrip 0 0 A\n1 1 Lake strip\n strip\t2 -2 strip\n3 3 strip 4")[0]
+  expect route.waypoints == [
+    Waypoint { name: "A", x: 0, y: 0, is_strip: true },
+    Waypoint { name: "Lake strip", x: 1, y: 1 },
+    Waypoint { name: "strip", x: 2, y: -2, is_strip: true },
+    Waypoint { name: "strip 4", x: 3, y: 3 },
+  ]
+}
+
+test "the rest of a strip's line follows the rules for any waypoint" {
+  for (line, problem) in [
+    ("strip", Problem.waypoint_expected),
+    ("strip 1 1", :waypoint_expected),
+    ("strip1 1 B", :waypoint_expected),
+    ("Strip 1 1 B", :waypoint_expected),
+    ("strip strip 1 1 B", :waypoint_expected),
+    ("strip route S", :waypoint_expected),
+    ("strip 0 100000001 B", :off_the_map),
+    ("strip 2 100 900 Mine", :loose_number),
+  ] {
+    _ = parse("route R\n0 0 A\n{line}\n1 1 C") catch mistake {
+      expect mistake == Mistake { line_number: 3, problem }
+      continue
+    }
+
+    panic("{line} was accepted")
+  }
+
+  expect parse("strip 0 0 A") fails Mistake { line_number: 1, problem: :route_expected }
+}
+
 // Writes a number as a person might, with or without a plus sign, and with this between thousands.
 fn spelled(number: Int, mark: Str) -> Text {
   sign = if number >= 0 { sim.one_of(["", "+"]) } else { "" }
