@@ -56,6 +56,18 @@ pub fn Ground.merged(self, other: Ground) -> Ground {
   Ground { top, is_incomplete: @is_incomplete or other.is_incomplete }
 }
 
+// Returns the most that's true of both: the lower height if each has one, and incomplete if each
+// is.
+pub fn Ground.shared_with(self, other: Ground) -> Ground {
+  claim @includes(result) and other.includes(result)
+  claim every part: Ground {
+    if @includes(part) and other.includes(part) { result.includes(part) }
+  }
+
+  top = if @top is some(mine) and other.top is some(theirs) { min(mine, theirs) } else { none }
+  Ground { top, is_incomplete: @is_incomplete and other.is_incomplete }
+}
+
 // Whether this is at least as high as `part`, and is incomplete if `part` is.
 pub spec fn Ground.includes(self, part: Ground) -> Bool {
   (@is_incomplete or not part.is_incomplete)

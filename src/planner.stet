@@ -100,10 +100,9 @@ data Outlying { site: Site, remoteness: F64 }
 fn is_more_urgent(a: Outlying, b: Outlying) -> Bool { a.remoteness < b.remoteness }
 
 fn Queue.offer(edit self, site: Site, sources: [Tile], request: Request) {
-  square = site.area
-  if square.width() <= request.detail { return }
-  if not survey.has_finer_detail(site.tiles(sources), square) { return }
+  if not site.is_split_in_finest(sources, request.detail) { return }
 
+  square = site.area
   distance = @legs.distance_to(square)
   if tracks.is_in_corridor(distance, request.reach) {
     @in_corridor.push(site)

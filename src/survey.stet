@@ -87,6 +87,11 @@ pub fn Site.ground(self, sources: [Tile]) -> Ground {
   ground_in(@tiles(sources), @area)
 }
 
+// Whether a chart with an unlimited budget splits it, if no block of `detail` meters is split.
+pub fn Site.is_split_in_finest(self, sources: [Tile], detail: Int) -> Bool {
+  @area.width() > detail and has_finer_detail(@tiles(sources), @area)
+}
+
 pub fn Site.quarters(self, sources: [Tile]) -> [Site; 4] {
   [@quarter(sources, 0), @quarter(sources, 1), @quarter(sources, 2), @quarter(sources, 3)]
 }

@@ -129,6 +129,17 @@ pub fn Tile.ground_in(self, area: Area) -> Ground {
   Ground { top, is_incomplete: lowest == hole }
 }
 
+// Returns what's true of every cell that `area` overlaps. It has no height if any is a hole.
+pub fn Tile.lowest_in(self, area: Area) -> Ground {
+  require @area.overlaps(area)
+
+  (lowest, highest) = extremes(@rows, @cells_under(area))
+  if lowest == hole { return Ground { is_incomplete: highest == hole } }
+
+  top = @unit.to_feet(lowest) else panic("a tile's heights are checked as it's read")
+  Ground { top }
+}
+
 // Whether it's safe to give `ground` for the point (x, y), as far as this tile knows: it's no lower
 // than the cell there, or is incomplete if that cell is a hole.
 pub spec fn Tile.is_respected_by(self, ground: Ground, x: Int, y: Int) -> Bool {
