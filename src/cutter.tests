@@ -2,37 +2,11 @@
 // it's exact, and that the detail is where it should be.
 import sim
 import ./areas { Area }
-import ./fixtures { Sketch, model_ground, random_sketches }
+import ./finest { blocks_in, finest_chart, gentle_sketches, model_is_level }
+import ./fixtures { Sketch, model_ground, random_sketches, read_blocks }
 import ./flights { model_distance, model_length, random_region }
 import ./heights { Ground }
 import ./tracks { Point, Track }
-
-// Reads all of a file's blocks, with none of the writer's code.
-fn read_blocks(file: [u8]) -> List<(Area, Ground)> {
-  [west, south, east, north] = file[4..20].load_le32s(word => i32.wrap(word)) else never
-  var squares: List<Area> = [Area { west, south, east, north }], blocks = List<(Area, Ground)>()
-  var node = 0, at = 32 + 8 * Int(file.load_le32(20) / 8)
-  while node < squares.size {
-    square = squares[node]
-    if (file.load_le32(28 + node / 32 * 8) >> (node % 32)) & 1 == 1 {
-      half = (square.east - square.west) / 2
-      for y in [square.south, square.south + half] {
-        for x in [square.west, square.west + half] {
-          squares.push(Area { west: x, south: y, east: x + half, north: y + half })
-        }
-      }
-    } else {
-      word = file.load_le16(at)
-      top = if word & 0x7fff == 0 { none } else { heights.Feet.of(Int(word & 0x7fff) - 2001) }
-      blocks.push((square, Ground { top, is_incomplete: word >= 0x8000 }))
-      at += 2
-    }
-
-    node += 1
-  }
-
-  blocks
-}
 
 fn random_request() -> Request {
   from = Point(Sim.below(60) - 30, Sim.below(60) - 30)
@@ -260,5 +234,74 @@ test "a distant tile's peaks and holes never spread into a corridor" (seed: u64)
       most = model_ground(nearby, node.area)
       expect most.merged(ground) == most
     }
+  }
+}
+
+// ## Tolerances
+
+fn any_sources(seed: u64) -> List<Tile> {
+  sketches = if Sim.below(4) == 0 { random_sketches(seed) } else { gentle_sketches(seed) }
+  sketches.map(sketch => sketch.tile())
+}
+
+// A route that's mostly over those tiles.
+fn tolerant_request() -> Request {
+  waypoints = List.filled_by(2 + Sim.below(2), _ => Point(Sim.below(30) - 8, Sim.below(30) - 8))
+  Request {
+    tracks: List.filled_by(waypoints.size - 1, i => Track {
+      from: waypoints[i],
+      to: waypoints[i + 1],
+    }),
+    reach: F64(Sim.below(6)),
+    detail: sim.one_of([1, 1, 2, 5]),
+    budget: 0,
+    tolerance: sim.one_of([0, 21, Sim.below(60), 31_999, 32_000]),
+  }
+}
+
+fn model_is_within(reach: F64, legs: [Track], area: Area) -> Bool {
+  legs.any(leg => model_distance(leg, 0.0, model_length(leg), area) <= reach + 1e-5)
+}
+
+fn split_squares(chart: Chart) -> Set<Area> {
+  Set.of(chart.nodes.filter(node => node.is_split()).map(node => node.area))
+}
+
+test "the squares that aren't level are split: those in a corridor, and then the rest" (seed: u64) {
+  sources = any_sources(seed)
+  request = tolerant_request()
+  finest = finest_chart(sources, request)
+  uneven = split_squares(finest).filter(square => {
+    not model_is_level(blocks_in(finest, square), request.tolerance else never)
+  })
+
+  needed = uneven.filter(square => model_is_within(request.reach, request.tracks, square))
+  expect least_budget(sources, request) == chart_file.size_for(needed.size)
+  for count in [needed.size, (needed.size + uneven.size) / 2, uneven.size, uneven.size + 1000] {
+    budget = chart_file.size_for(count)
+    splits = split_squares(cut(sources, Request { ..request, budget }).chart)
+    expect splits.has_all(needed) and uneven.has_all(splits)
+    expect splits.size == min(count, uneven.size)
+  }
+}
+
+test "in a corridor, a tolerance adds at most itself to a height, and changes nothing else" (
+  seed: u64,
+  spare: u8,
+) {
+  sources = any_sources(seed)
+  var request = tolerant_request()
+  request.budget = least_budget(sources, request) + sim.one_of([0, Int(spare)])
+  blocks = read_blocks(cut(sources, request).file)
+
+  for node in finest_chart(sources, request).nodes {
+    truth = node.block else continue
+    if not model_is_within(request.reach, request.tracks, node.area) { continue }
+
+    (_, stored) = blocks.first_where(((square, _)) => square.encloses(node.area)) else never
+    expect stored.is_incomplete == truth.is_incomplete
+    expect (stored.top is none) == (truth.top is none)
+    raised = Int(stored.top else 0) - (truth.top else 0)
+    expect 0 <= raised <= (request.tolerance else never)
   }
 }

@@ -102,3 +102,30 @@ fn model_feet(height: Int, unit: Unit) -> Int {
     :feet => height
   }
 }
+
+// Reads all of a file's blocks, with none of the writer's code.
+pub fn read_blocks(file: [u8]) -> List<(Area, Ground)> {
+  [west, south, east, north] = file[4..20].load_le32s(word => i32.wrap(word)) else never
+  var squares: List<Area> = [Area { west, south, east, north }], blocks = List<(Area, Ground)>()
+  var node = 0, at = 32 + 8 * Int(file.load_le32(20) / 8)
+  while node < squares.size {
+    square = squares[node]
+    if (file.load_le32(28 + node / 32 * 8) >> (node % 32)) & 1 == 1 {
+      half = (square.east - square.west) / 2
+      for y in [square.south, square.south + half] {
+        for x in [square.west, square.west + half] {
+          squares.push(Area { west: x, south: y, east: x + half, north: y + half })
+        }
+      }
+    } else {
+      word = file.load_le16(at)
+      top = if word & 0x7fff == 0 { none } else { heights.Feet.of(Int(word & 0x7fff) - 2001) }
+      blocks.push((square, Ground { top, is_incomplete: word >= 0x8000 }))
+      at += 2
+    }
+
+    node += 1
+  }
+
+  blocks
+}

@@ -6,6 +6,7 @@ import system
 import ./chart_file
 import ./cutter { Cut }
 import ./handheld
+import ./levels { Tolerance }
 import ./planner { Request }
 import ./profiles
 import ./report { NauticalMiles, to_meters }
@@ -33,6 +34,7 @@ data Options {
   out: cli.File,             // the file to write
   corridor: Corridor = 0.5,  // keep full detail this many nautical miles around each leg
   detail: Detail = 1,        // don't split a block that's this many meters wide, or less
+  tolerance: Tolerance?,     // merge ground whose heights differ by at most this, from 0 to 32000
   step: Step = 1.0,          // nautical miles for each row of a profile
 }
 
@@ -43,6 +45,7 @@ Options is cli.Cli {
   out as "-o --out FILE",
   corridor as "--corridor NM",
   detail as "--detail METERS",
+  tolerance as "--tolerance FEET",
   step as "--step NM"
 }
 
@@ -124,6 +127,7 @@ fn run(options: Options) {
   claim before write_chart(_, _, request) {
     identical(request.reach, to_meters(options.corridor))
       and request.detail == options.detail
+      and request.tolerance == options.tolerance
       and any read_routes(path, _) returned flights {
         path == options.routes.path() and every route in flights {
           every leg in route.legs() {
@@ -153,6 +157,7 @@ fn run(options: Options) {
     reach: to_meters(options.corridor),
     detail: options.detail,
     budget: options.budget.bytes,
+    tolerance: options.tolerance,
   }
 
   cut = write_chart(out, sources, request)
@@ -279,6 +284,11 @@ fn summary(cut: Cut, options: Options) -> Text {
   "Wrote {cut.file.size.with_commas()} of {options.budget.bytes.with_commas()} bytes. "
     + "Blocks: {block_count.with_commas()} ({incomplete_count.with_commas()} incomplete).\n"
     + "Each row has the highest ground within {options.corridor} nm of that part of the leg.\n"
+    + (options.tolerance.map(feet => tolerance_line(feet)) else "")
+}
+
+fn tolerance_line(feet: Int) -> Text {
+  "Tolerance: {feet.with_commas()} ft. In the corridors, it raises no height by more than that.\n"
 }
 
 fn refusal(needed: Int, budget: Int) -> Text {

@@ -5,7 +5,7 @@ import server/scenarios {
   run_command, write_file,
 }
 import sim
-import ./fixtures { Sketch }
+import ./fixtures { Sketch, read_blocks }
 import ./flights { model_corridor, model_length, random_region }
 import ./heights { Ground }
 import ./tracks { Track }
@@ -327,6 +327,15 @@ test "a bad option is refused" with scenarios {
       "west -b 1K --step 0",
       "west -b 1K --corridor -1",
       "west -b 1K --detail 0",
+      "west -b 1K --tolerance -1",
+      "west -b 1K --tolerance 32001",
+      "west -b 1K --tolerance 1.5",
+      "west -b 1K --tolerance 30ft",
+      "west -b 1K --tolerance 1,000",
+      "west -b 1K --tolerance 0x10",
+      "west -b 1K --tolerance=",
+      "west -b 1K --tolerance",
+      "west -b 1K --tolerance 5 --tolerance 5",
     ] {
       expect run_command("{options} -r routes -o out").exit_code == 2
     }
@@ -456,4 +465,100 @@ test "whatever fails, the file is the old one or the new one" with scenarios {
 
 test "two runs at once act as if one ran after the other" with scenarios {
   with_tool(() => check_concurrent("west -r routes -b 1K -o out", "east -r routes -b 1K -o out"))
+}
+
+// ## Tolerances
+
+// 4 by 4 cells of 512 m. Its quarters' heights differ by 30, 300, 50 and 840 ft, and the route runs
+// through the first two.
+const terraces = Sketch {
+  spacing: 512,
+  rows: [
+    [1030, 1040, 1100, 1150],
+    [1050, 1060, 1300, 1400],
+    [1100, 1110, 1800, 2100],
+    [1120, 1150, 2400, 2644],
+  ],
+}
+
+fn on_the_terraces(scene: fn()) {
+  with_tool(() => {
+    write_file("valley.tile", terraces.file())
+    write_file("routes", "route Pass\n256 256 Lake\n1792 256 Mine\n")
+    scene()
+  })
+}
+
+fn cut_terraces(options: Str, tile: Str = "valley.tile") -> CommandResult {
+  run_command("{tile} --routes routes --corridor 0.1 --step 0.25 --out out.cut {options}")
+}
+
+fn terraces_profile(summary: Str, tolerance: Str, rows: Str) -> CommandResult {
+  stdout = """
+    {summary}
+    Each row has the highest ground within 0.10 nm of that part of the leg.
+    Tolerance: {tolerance} ft. In the corridors, it raises no height by more than that.
+
+    Pass, leg 1: Lake to Mine
+    from nm  to nm  top ft
+    {rows}
+
+    """
+  CommandResult { stdout }
+}
+
+// Returns the width and the height of the saved chart's block at this point.
+fn saved_block(x: Int, y: Int) -> (Int, Int?) {
+  file = read_file_bytes("out.cut") else panic("a chart was saved")
+  (square, ground) = read_blocks(file)
+      .first_where(((area, _)) => { area.west <= x < area.east and area.south <= y < area.north })
+    else panic("the chart has that point")
+  (square.width(), ground.top.map(feet => Int(feet)))
+}
+
+const west_merged = """
+     0.00   0.25   1,060  #####################################
+     0.25   0.50   1,100  #######################################
+     0.50   0.75   1,150  ########################################
+     0.75   0.83   1,150  ########################################
+  Highest: 1,150 ft.
+  """
+
+test "a tolerance merges a square whose heights differ by that much, and no more" with scenarios {
+  on_the_terraces(() => {
+    refusal = cut_terraces("--budget 50 --tolerance 29")
+    expect refusal.exit_code == 1 and refusal.stdout == ""
+    expect refusal.stderr.contains("need 56 bytes") and read_file_bytes("out.cut") is none
+
+    expect cut_terraces("--budget 50 --tolerance 30")
+      == terraces_profile("Wrote 50 of 50 bytes. Blocks: 7 (0 incomplete).", "30", west_merged)
+  })
+}
+
+test "spare bytes don't split a level square" with scenarios {
+  on_the_terraces(() => {
+    expect cut_terraces("--budget 64K --tolerance 50")
+      == terraces_profile("Wrote 56 of 64,000 bytes. Blocks: 10 (0 incomplete).", "50", west_merged)
+    expect saved_block(100, 1100) == (1024, 1150)
+  })
+}
+
+test "no tolerance merges measured ground with unmeasured" with scenarios {
+  narrow = Sketch {
+    spacing: 512,
+    rows: [[1030, 1040, 1100], [1050, 1060, 1300], [1100, 1110, 1800], [1120, 1150, 2408]],
+  }
+
+  rows = """
+       0.00   0.25   1,060  #######################################
+       0.25   0.50   1,100  ########################################
+       0.50   0.75   1,100  ######################################## INCOMPLETE
+       0.75   0.83   1,100  ######################################## INCOMPLETE
+    Highest measured: 1,100 ft. INCOMPLETE: unmeasured ground may be higher.
+    """
+  on_the_terraces(() => {
+    write_file("narrow.tile", narrow.file())
+    expect cut_terraces("--budget 50 --tolerance 32000", "narrow.tile")
+      == terraces_profile("Wrote 50 of 50 bytes. Blocks: 7 (3 incomplete).", "32,000", rows)
+  })
 }

@@ -2,18 +2,20 @@
 import ./areas { Area }
 import ./bundles { Bundle }
 import ./chart_file
+import ./levels { Tolerance }
 import ./survey { Site }
 import ./tiles { Tile }
 import ./tracks { Track }
 
 pub data Request {
   tracks: List<Track>,
-  reach: F64,   // how far the corridor extends from each track, in meters
-  detail: Int,  // a block that's no wider than this many meters is fine enough
-  budget: Int,  // in bytes
+  reach: F64,                    // how far the corridor extends from each track, in meters
+  detail: Int,                   // a block that's no wider than this many meters is fine enough
+  budget: Int,                   // in bytes
+  tolerance: Tolerance? = none,  // with one, a level square is never split
 }
 
-// The smallest file that has full detail in the corridors is larger than the budget.
+// The smallest file that has the detail asked for in the corridors is larger than the budget.
 pub data OverBudget { needed: Int }
 
 // Returns the tile whose cells are the smallest blocks: the finest that isn't distant, or the
@@ -101,6 +103,9 @@ fn is_more_urgent(a: Outlying, b: Outlying) -> Bool { a.remoteness < b.remotenes
 
 fn Queue.offer(edit self, site: Site, sources: [Tile], request: Request) {
   if not site.is_split_in_finest(sources, request.detail) { return }
+  if request.tolerance is some(feet) and levels.is_level(site, sources, request.detail, feet) {
+    return
+  }
 
   square = site.area
   distance = @legs.distance_to(square)
