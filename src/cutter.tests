@@ -256,11 +256,17 @@ fn tolerant_request() -> Request {
     detail: sim.one_of([1, 1, 2, 5]),
     budget: 0,
     tolerance: sim.one_of([0, 21, Sim.below(60), 31_999, 32_000]),
+    strips: waypoints.filter(_ => Sim.below(4) == 1),
   }
 }
 
 fn model_is_within(reach: F64, legs: [Track], area: Area) -> Bool {
   legs.any(leg => model_distance(leg, 0.0, model_length(leg), area) <= reach + 1e-5)
+}
+
+fn model_tolerance(request: Request, area: Area) -> Int {
+  landings = request.strips.map(strip => Track { from: strip, to: strip })
+  if model_is_within(request.reach, landings, area) { 0 } else { request.tolerance else never }
 }
 
 fn split_squares(chart: Chart) -> Set<Area> {
@@ -272,7 +278,7 @@ test "the squares that aren't level are split: those in a corridor, and then the
   request = tolerant_request()
   finest = finest_chart(sources, request)
   uneven = split_squares(finest).filter(square => {
-    not model_is_level(blocks_in(finest, square), request.tolerance else never)
+    not model_is_level(blocks_in(finest, square), model_tolerance(request, square))
   })
 
   needed = uneven.filter(square => model_is_within(request.reach, request.tracks, square))
@@ -285,7 +291,7 @@ test "the squares that aren't level are split: those in a corridor, and then the
   }
 }
 
-test "in a corridor, a tolerance adds at most itself to a height, and changes nothing else" (
+test "in a corridor, a tolerance only raises heights, by at most itself and never at a strip" (
   seed: u64,
   spare: u8,
 ) {
@@ -302,6 +308,6 @@ test "in a corridor, a tolerance adds at most itself to a height, and changes no
     expect stored.is_incomplete == truth.is_incomplete
     expect (stored.top is none) == (truth.top is none)
     raised = Int(stored.top else 0) - (truth.top else 0)
-    expect 0 <= raised <= (request.tolerance else never)
+    expect 0 <= raised <= model_tolerance(request, node.area)
   }
 }

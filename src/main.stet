@@ -13,6 +13,7 @@ import ./report { NauticalMiles, to_meters }
 import ./routes { Route }
 import ./tile_format
 import ./tiles { Tile }
+import ./tracks
 
 // The save in `write_chart` is the only thing that changes a file.
 claim never uses files except [files.read, io.save]
@@ -26,7 +27,8 @@ claim before run(options) {
 }
 
 // Shrinks elevation tiles into one file for a small device, keeping detail near your routes and
-// never lowering any ground. Prints a height profile for each leg.
+// never lowering any ground. Prints a height profile for each leg. A waypoint's line may begin with
+// the word strip, and then the tolerance is 0 within the corridor's reach of it.
 data Options {
   tiles: TileFiles,
   routes: cli.File,          // the routes to keep detail along
@@ -137,6 +139,19 @@ fn run(options: Options) {
       }
   }
 
+  // It's told of every strip on those routes.
+  claim before write_chart(_, _, request) {
+    any read_routes(path, _) returned flights {
+      path == options.routes.path() and every route in flights {
+        every waypoint in route.waypoints {
+          if waypoint.is_strip {
+            any strip in request.strips { identical(strip, tracks.Point(waypoint.x, waypoint.y)) }
+          }
+        }
+      }
+    }
+  }
+
   // A route is laid out with a profile for each leg, which is safe for those same tiles.
   claim before report.describe_route(route, leg_profiles) {
     any read_tiles(names, _) returned sources {
@@ -158,6 +173,7 @@ fn run(options: Options) {
     detail: options.detail,
     budget: options.budget.bytes,
     tolerance: options.tolerance,
+    strips: flights.flat_map(route => route.strips()),
   }
 
   cut = write_chart(out, sources, request)

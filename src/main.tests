@@ -562,3 +562,21 @@ test "no tolerance merges measured ground with unmeasured" with scenarios {
       == terraces_profile("Wrote 50 of 50 bytes. Blocks: 7 (3 incomplete).", "32,000", rows)
   })
 }
+
+test "a strip on any route keeps its true heights, and changes nothing without a tolerance"
+    with scenarios {
+  on_the_terraces(() => {
+    routes_text =
+      "route Out\n1792 256 Mine\n1792 300 Camp\nroute Back\n1792 256 Mine\n256 256 Lake\n"
+    write_file("routes", routes_text)
+    plain = cut_terraces("--budget 56")
+    plain_chart = read_file_bytes("out.cut")
+    expect cut_terraces("--budget 56 --tolerance 32000").exit_code == 0
+    expect saved_block(100, 100) == (2048, 2644)
+
+    write_file("routes", routes_text.replace("256 256 Lake", "strip 256 256 Lake"))
+    expect cut_terraces("--budget 56") == plain and read_file_bytes("out.cut") == plain_chart
+    expect cut_terraces("--budget 56 --tolerance 32000").exit_code == 0
+    expect saved_block(100, 100) == (512, 1030) and saved_block(1100, 100) == (1024, 1400)
+  })
+}

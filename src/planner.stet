@@ -5,7 +5,7 @@ import ./chart_file
 import ./levels { Tolerance }
 import ./survey { Site }
 import ./tiles { Tile }
-import ./tracks { Track }
+import ./tracks { Point, Track }
 
 pub data Request {
   tracks: List<Track>,
@@ -13,6 +13,7 @@ pub data Request {
   detail: Int,                   // a block that's no wider than this many meters is fine enough
   budget: Int,                   // in bytes
   tolerance: Tolerance? = none,  // with one, a level square is never split
+  strips: List<Point> = [],      // within `reach` of these, the tolerance is 0
 }
 
 // The smallest file that has the detail asked for in the corridors is larger than the budget.
@@ -73,7 +74,7 @@ pub fn choose_splits(sources: [Tile], bounds: Area, request: Request) -> Set<Are
   require not request.tracks.is_empty()
   claim if succeeds { chart_file.size_for(result.size) <= request.budget }
 
-  var splits = Set<Area>(), queue = Queue { legs: Bundle(request.tracks) }
+  var splits = Set<Area>(), queue = Queue { legs: Bundle(request.tracks), strips: Strips(request) }
   queue.offer(Site(sources, bounds), sources, request)
   while queue.in_corridor.pop() is some(site) {
     splits.add(site.area)
@@ -93,7 +94,12 @@ pub fn choose_splits(sources: [Tile], bounds: Area, request: Request) -> Set<Are
 }
 
 // The squares that are worth splitting, and haven't been split yet.
-type Queue { legs: Bundle, in_corridor: List<Site> = [], outlying: Heap<Outlying> = Heap() }
+type Queue {
+  legs: Bundle,
+  strips: Strips,
+  in_corridor: List<Site> = [],
+  outlying: Heap<Outlying> = Heap(),
+}
 
 // `remoteness` is how many of its own widths the square is from a corridor. Splitting the least
 // remote first makes blocks grow in proportion to their distance.
@@ -103,8 +109,9 @@ fn is_more_urgent(a: Outlying, b: Outlying) -> Bool { a.remoteness < b.remotenes
 
 fn Queue.offer(edit self, site: Site, sources: [Tile], request: Request) {
   if not site.is_split_in_finest(sources, request.detail) { return }
-  if request.tolerance is some(feet) and levels.is_level(site, sources, request.detail, feet) {
-    return
+  if request.tolerance is some(feet) {
+    tolerance = @strips.tolerance_in(site.area, feet)
+    if levels.is_level(site, sources, request.detail, tolerance) { return }
   }
 
   square = site.area
@@ -115,4 +122,17 @@ fn Queue.offer(edit self, site: Site, sources: [Tile], request: Request) {
     remoteness = (distance - request.reach) / F64(square.width())
     @outlying.push(Outlying { site, remoteness }, is_more_urgent)
   }
+}
+
+// The circles where the pilot lands, and wants the true heights.
+type Strips { centers: Bundle?, radius: F64 }
+
+fn Strips.new(request: Request) -> Strips {
+  points = request.strips.map(strip => Track { from: strip, to: strip })
+  Strips { centers: if points.is_empty() { none } else { Bundle(points) }, radius: request.reach }
+}
+
+fn Strips.tolerance_in(self, square: Area, elsewhere: Tolerance) -> Tolerance {
+  centers = @centers else return elsewhere
+  if tracks.is_beyond(centers.distance_to(square, @radius + 1.0), @radius) { elsewhere } else { 0 }
 }

@@ -70,3 +70,16 @@ test "spare bytes go to the ground nearest the route" {
 test "a large budget keeps every cell, and splits none of them" {
   expect block_widths(along_the_south(Int.max_value())) == List.filled(64, 10)
 }
+
+test "a square that touches a strip's circle keeps its heights, and one just beyond doesn't" {
+  at = each(0, -99_000_000, 77_777_777)
+  tile = Sketch { west: at, south: at, rows: [[1, 2], [3, 4]] }.tile()
+
+  // The last is half a millimeter beyond the circle.
+  for (x, y, split_count) in [(5, 5, 1), (-926, 0, 1), (946, 20, 1), (-927, 0, 0), (-926, -1, 0)] {
+    strip = Point(at + x, at + y)
+    tracks = [Track { from: strip, to: Point(at, at) }]
+    request = Request { tracks, reach: 926.0, detail: 1, budget: 99, tolerance: 3, strips: [strip] }
+    expect choose_splits([tile], tile.area, request).size == split_count
+  }
+}

@@ -23,6 +23,10 @@ pub fn Route.legs(self) -> List<Leg> {
   legs
 }
 
+pub fn Route.strips(self) -> List<Point> {
+  @waypoints.filter(waypoint => waypoint.is_strip).map(strip => Point(strip.x, strip.y))
+}
+
 pub fn Leg.track(self) -> Track {
   Track { from: Point(@from.x, @from.y), to: Point(@to.x, @to.y) }
 }
