@@ -1,11 +1,13 @@
 // The whole job, from tiles to the bytes of a file, and the promises that are made about them.
 import ./chart_file
 import ./charts { Chart }
+import ./fitting
 import ./handheld
+import ./levels { Tolerance }
 import ./planner { OverBudget, Request }
 import ./tiles { Tile }
 
-pub data Cut { chart: Chart, file: List<u8> }
+pub data Cut { chart: Chart, file: List<u8>, tolerance: Tolerance? }
 
 pub fn cut(sources: [Tile], request: Request) -> Cut fails OverBudget {
   require not sources.is_empty()
@@ -18,13 +20,23 @@ pub fn cut(sources: [Tile], request: Request) -> Cut fails OverBudget {
     result.chart.is_safe_for(sources) and result.chart.encloses(sources)
   }
 
+  // The tolerance that's reported is the one that was given, or for a fit, no more than that.
+  claim if succeeds and not request.should_fit { result.tolerance == request.tolerance }
+  claim if succeeds and request.should_fit {
+    result.tolerance is some(feet) and feet <= (request.tolerance else 32_000)
+  }
+
   grid = planner.grid_tile(sources, request)
   bounds = planner.bounds_around(sources, grid)
 
   // A distant tile may have finer cells than the grid, but gets no smaller blocks.
-  on_grid = Request { ..request, detail: max(request.detail, grid.spacing) }
+  var on_grid = Request { ..request, detail: max(request.detail, grid.spacing) }
+  if request.should_fit {
+    on_grid.tolerance = fitting.least_tolerance(sources, bounds, on_grid)
+  }
+
   chart = Chart(sources, bounds, planner.choose_splits(sources, bounds, on_grid))
   file = chart_file.encode(chart)
   proof chart_file.lookups_are_safe(file, chart, sources)
-  Cut { chart, file }
+  Cut { chart, file, tolerance: on_grid.tolerance }
 }

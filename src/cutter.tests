@@ -311,3 +311,22 @@ test "in a corridor, a tolerance only raises heights, by at most itself and neve
     expect 0 <= raised <= model_tolerance(request, node.area)
   }
 }
+
+test "a fit is the cut with the least tolerance that fits, or is refused as the most is" (
+  seed: u64,
+) {
+  sources = any_sources(seed)
+  request = Request { ..tolerant_request(), tolerance: sim.one_of([none, none, Sim.below(60)]) }
+  most = request.tolerance else 32_000
+  smallest = least_budget(sources, Request { ..request, tolerance: most })
+  largest = least_budget(sources, Request { ..request, tolerance: 0 })
+  expect least_budget(sources, Request { ..request, should_fit: true }) == smallest
+
+  for budget in [smallest, smallest + Sim.below(largest - smallest + 1), largest, largest + 50] {
+    fitted = cut(sources, Request { ..request, budget, should_fit: true })
+    feet = fitted.tolerance else panic("a fit has a tolerance")
+    expect feet <= most
+    expect fitted.file == cut(sources, Request { ..request, budget, tolerance: feet }).file
+    expect feet == 0 or least_budget(sources, Request { ..request, tolerance: feet - 1 }) > budget
+  }
+}

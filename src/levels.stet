@@ -13,7 +13,13 @@ pub type Tolerance = Int where 0 <= it <= max_tolerance
 // The range of some blocks: what they all have in common, and all of them merged.
 pub data Relief { lowest: Ground, highest: Ground }
 
-pub fn Relief.new(block: Ground) -> Relief { Relief { lowest: block, highest: block } }
+// Merging this with a relief leaves that as it was.
+pub const no_blocks = Relief {
+  lowest: Ground { top: heights.highest_feet, is_incomplete: true },
+  highest: Ground {},
+}
+
+fn Relief.new(block: Ground) -> Relief { Relief { lowest: block, highest: block } }
 
 pub fn Relief.merged(self, other: Relief) -> Relief {
   Relief { lowest: @lowest.shared_with(other.lowest), highest: @highest.merged(other.highest) }
@@ -41,7 +47,14 @@ pub fn is_level(site: Site, sources: [Tile], detail: Int, tolerance: Tolerance) 
   relief.is_level(tolerance)
 }
 
-// Adds the finest chart's blocks in the square, but may stop once they're not level at `most`.
+// Adds the finest chart's blocks in one of its squares, but may stop once they're too uneven to be
+// level at `most`.
+pub fn Relief.add_blocks(edit self, site: Site, sources: [Tile], detail: Int, most: Tolerance) {
+  if self == no_blocks or @is_level(most) {
+    @search(Outline(site, sources, detail), sources, detail, most)
+  }
+}
+
 fn Relief.search(edit self, square: Outline, sources: [Tile], detail: Int, most: Tolerance) {
   self = @merged(Relief(square.ground))
   is_settled = square.floor.shared_with(@lowest) == @lowest

@@ -36,7 +36,8 @@ data Options {
   out: cli.File,             // the file to write
   corridor: Corridor = 0.5,  // keep full detail this many nautical miles around each leg
   detail: Detail = 1,        // don't split a block that's this many meters wide, or less
-  tolerance: Tolerance?,     // merge ground whose heights differ by at most this, from 0 to 32000
+  tolerance: Tolerance?,     // merge ground whose heights differ by at most this many feet
+  fit: Bool,                 // use the least tolerance that fits the budget, up to any --tolerance
   step: Step = 1.0,          // nautical miles for each row of a profile
 }
 
@@ -76,15 +77,26 @@ type Failure = over_budget(needed: Int, budget: Int) | bad_input(Text) | write_f
 fn main() -> u8 {
   // Otherwise a second --routes would quietly replace the first, whose routes would get no detail.
   options = cli.read<Options>("terrain-cut", reject_repeats: true) catch e { return cli.report(e) }
+  if is_repeated("--fit") {
+    return cli.report(cli.invalid("terrain-cut", "--fit was given twice"))
+  }
+
   run(options) catch failure {
     return match failure {
-      :over_budget(needed, budget) => report_error(1, refusal(needed, budget))
+      :over_budget(needed, budget) => report_error(1, refusal(needed, budget) + fit_hint(options))
       :bad_input(message) => report_error(2, message)
       :write_failed(message) => report_error(3, message)
     }
   }
 
   0
+}
+
+// `reject_repeats` lets a flag through. Whatever follows `--` is a tile's name.
+fn is_repeated(flag: Str) -> Bool {
+  words = Env.args()
+  end = words.find_where(word => word == "--") else words.size
+  words[..end].count(word => word == flag) > 1
 }
 
 fn run(options: Options) {
@@ -130,6 +142,7 @@ fn run(options: Options) {
     identical(request.reach, to_meters(options.corridor))
       and request.detail == options.detail
       and request.tolerance == options.tolerance
+      and request.should_fit == options.fit
       and any read_routes(path, _) returned flights {
         path == options.routes.path() and every route in flights {
           every leg in route.legs() {
@@ -173,6 +186,7 @@ fn run(options: Options) {
     detail: options.detail,
     budget: options.budget.bytes,
     tolerance: options.tolerance,
+    should_fit: options.fit,
     strips: flights.flat_map(route => route.strips()),
   }
 
@@ -300,7 +314,7 @@ fn summary(cut: Cut, options: Options) -> Text {
   "Wrote {cut.file.size.with_commas()} of {options.budget.bytes.with_commas()} bytes. "
     + "Blocks: {block_count.with_commas()} ({incomplete_count.with_commas()} incomplete).\n"
     + "Each row has the highest ground within {options.corridor} nm of that part of the leg.\n"
-    + (options.tolerance.map(feet => tolerance_line(feet)) else "")
+    + (cut.tolerance.map(feet => tolerance_line(feet)) else "")
 }
 
 fn tolerance_line(feet: Int) -> Text {
@@ -310,6 +324,15 @@ fn tolerance_line(feet: Int) -> Text {
 fn refusal(needed: Int, budget: Int) -> Text {
   "nothing was written: these routes need {needed} bytes, and the budget is {budget}. "
     + "Raise --budget, narrow --corridor or allow larger blocks with --detail."
+}
+
+fn fit_hint(options: Options) -> Str {
+  if options.fit { return "" }
+  if options.tolerance is none {
+    return " Or use --fit to find the least tolerance that fits."
+  }
+
+  " Or use --fit in place of --tolerance, to find the least that fits."
 }
 
 fn report_error(exit_code: u8, message: Str) -> u8 {

@@ -178,7 +178,8 @@ test "one byte too few is refused, and leaves the old file alone" with scenarios
     expect run_command("west east -r routes -b 49 -o out") == refused(
       1,
       "nothing was written: these routes need 50 bytes, and the budget is 49. "
-        + "Raise --budget, narrow --corridor or allow larger blocks with --detail.",
+        + "Raise --budget, narrow --corridor or allow larger blocks with --detail. "
+        + "Or use --fit to find the least tolerance that fits.",
     )
     expect read_file("out") == old_chart
     expect run_command("west east -r routes -b 50 -o out").exit_code == 0
@@ -216,7 +217,8 @@ test "a tile is distant only if it's beyond the corridor by more than two cells"
     expect run_command(command) == refused(
       1,
       "nothing was written: these routes need 80 bytes, and the budget is 56. "
-        + "Raise --budget, narrow --corridor or allow larger blocks with --detail.",
+        + "Raise --budget, narrow --corridor or allow larger blocks with --detail. "
+        + "Or use --fit to find the least tolerance that fits.",
     )
     expect read_file_bytes("out.cut") is none
 
@@ -336,6 +338,9 @@ test "a bad option is refused" with scenarios {
       "west -b 1K --tolerance=",
       "west -b 1K --tolerance",
       "west -b 1K --tolerance 5 --tolerance 5",
+      "west -b 1K --fit=30",
+      "west -b 1K --fit=true",
+      "west -b 1K --fit --tolerance 32001",
     ] {
       expect run_command("{options} -r routes -o out").exit_code == 2
     }
@@ -529,6 +534,7 @@ test "a tolerance merges a square whose heights differ by that much, and no more
     refusal = cut_terraces("--budget 50 --tolerance 29")
     expect refusal.exit_code == 1 and refusal.stdout == ""
     expect refusal.stderr.contains("need 56 bytes") and read_file_bytes("out.cut") is none
+    expect refusal.stderr.contains("--fit in place of --tolerance")
 
     expect cut_terraces("--budget 50 --tolerance 30")
       == terraces_profile("Wrote 50 of 50 bytes. Blocks: 7 (0 incomplete).", "30", west_merged)
@@ -578,5 +584,84 @@ test "a strip on any route keeps its true heights, and changes nothing without a
     expect cut_terraces("--budget 56") == plain and read_file_bytes("out.cut") == plain_chart
     expect cut_terraces("--budget 56 --tolerance 32000").exit_code == 0
     expect saved_block(100, 100) == (512, 1030) and saved_block(1100, 100) == (1024, 1400)
+  })
+}
+
+const both_merged = """
+     0.00   0.25   1,060  ###############################
+     0.25   0.50   1,400  ########################################
+     0.50   0.75   1,400  ########################################
+     0.75   0.83   1,400  ########################################
+  Highest: 1,400 ft.
+  """
+
+test "a fit is the cut with the least tolerance that fits" with scenarios {
+  on_the_terraces(() => {
+    expect cut_terraces("--budget 49 --fit")
+      == terraces_profile("Wrote 44 of 49 bytes. Blocks: 4 (0 incomplete).", "300", both_merged)
+    expect saved_block(100, 100) == (1024, 1060)
+
+    for (budget, feet) in [(38, 1614), (44, 300), (50, 30), (55, 30), (56, 0), (1000, 0)] {
+      fitted = cut_terraces("--budget {budget} --fit")
+      chart = read_file_bytes("out.cut")
+      expect fitted.stdout.contains("Tolerance: {feet.with_commas()} ft.")
+      expect cut_terraces("--budget {budget} --tolerance {feet}") == fitted
+      expect read_file_bytes("out.cut") == chart
+    }
+  })
+}
+
+test "a fit that fails gives the bytes needed at the most that it may choose" with scenarios {
+  on_the_terraces(() => {
+    for (budget, limit, needed) in [
+      (49, "--tolerance 299", 50),
+      (55, "--tolerance 0", 56),
+      (37, "", 38),
+    ] {
+      expect cut_terraces("--budget {budget} --fit {limit}") == refused(
+        1,
+        "nothing was written: these routes need {needed} bytes, and the budget is {budget}. "
+          + "Raise --budget, narrow --corridor or allow larger blocks with --detail.",
+      )
+    }
+
+    expect read_file_bytes("out.cut") is none
+  })
+}
+
+test "a fit never gives up a strip" with scenarios {
+  rows = """
+       0.00   0.25   1,040  ##############################
+       0.25   0.50   1,400  ########################################
+       0.50   0.75   1,400  ########################################
+       0.75   0.83   1,400  ########################################
+    Highest: 1,400 ft.
+    """
+  on_the_terraces(() => {
+    write_file("routes", "route Pass\nstrip 256 256 Lake\n1792 256 Mine\n")
+    expect cut_terraces("--budget 50 --fit --tolerance 500")
+      == terraces_profile("Wrote 50 of 50 bytes. Blocks: 7 (0 incomplete).", "300", rows)
+    expect saved_block(100, 100) == (512, 1030)
+    expect cut_terraces("--budget 49 --fit").stderr.contains("need 50 bytes")
+  })
+}
+
+test "a fit goes by the stored feet of the higher tile" with scenarios {
+  knoll = Sketch { west: 1024, spacing: 1024, unit: :meters, rows: [[341]] }
+  on_the_terraces(() => {
+    write_file("knoll.tile", knoll.file())
+    expect cut_terraces("--budget 44 --fit", "valley.tile knoll.tile")
+      == terraces_profile("Wrote 44 of 44 bytes. Blocks: 4 (0 incomplete).", "281", both_merged)
+  })
+}
+
+test "a second --fit is refused, but a tile may have that name" with scenarios {
+  on_the_terraces(() => {
+    expect cut_terraces("--fit --budget 1K --fit")
+      == refused(2, "--fit was given twice (see --help)")
+    expect read_file_bytes("out.cut") is none
+
+    write_file("--fit", terraces.file())
+    expect cut_terraces("--fit --budget 1K -- --fit").exit_code == 0
   })
 }

@@ -13,6 +13,7 @@ pub data Request {
   detail: Int,                   // a block that's no wider than this many meters is fine enough
   budget: Int,                   // in bytes
   tolerance: Tolerance? = none,  // with one, a level square is never split
+  should_fit: Bool = false,      // use the least tolerance that fits, up to any that's given
   strips: List<Point> = [],      // within `reach` of these, the tolerance is 0
 }
 
@@ -125,14 +126,14 @@ fn Queue.offer(edit self, site: Site, sources: [Tile], request: Request) {
 }
 
 // The circles where the pilot lands, and wants the true heights.
-type Strips { centers: Bundle?, radius: F64 }
+pub type Strips { centers: Bundle?, radius: F64 }
 
-fn Strips.new(request: Request) -> Strips {
+pub fn Strips.new(request: Request) -> Strips {
   points = request.strips.map(strip => Track { from: strip, to: strip })
   Strips { centers: if points.is_empty() { none } else { Bundle(points) }, radius: request.reach }
 }
 
-fn Strips.tolerance_in(self, square: Area, elsewhere: Tolerance) -> Tolerance {
+pub fn Strips.tolerance_in(self, square: Area, elsewhere: Tolerance) -> Tolerance {
   centers = @centers else return elsewhere
   if tracks.is_beyond(centers.distance_to(square, @radius + 1.0), @radius) { elsewhere } else { 0 }
 }
