@@ -38,47 +38,58 @@ fn Relief.is_level(self, tolerance: Tolerance) -> Bool {
 
 // Whether the finest chart's blocks in one of its squares are level.
 pub fn is_level(site: Site, sources: [Tile], detail: Int, tolerance: Tolerance) -> Bool {
-  square = Outline(site, sources, detail)
+  highest = survey.ground_in(site.tiles(sources), site.area)
 
   // Starting from the lowest block that's allowed lets the search skip all the ground above that.
-  top = square.ground.top.map(feet => Feet(max(feet - tolerance, heights.lowest_feet)))
-  var relief = Relief { lowest: Ground { ..square.ground, top }, highest: square.ground }
-  relief.search(square, sources, detail, tolerance)
+  top = highest.top.map(feet => Feet(max(feet - tolerance, heights.lowest_feet)))
+  var relief = Relief { lowest: Ground { ..highest, top }, highest }
+  relief.search(site, relief.floor_of(site, sources), sources, detail, tolerance)
   relief.is_level(tolerance)
 }
 
 // Adds the finest chart's blocks in one of its squares, but may stop once they're too uneven to be
 // level at `most`.
 pub fn Relief.add_blocks(edit self, site: Site, sources: [Tile], detail: Int, most: Tolerance) {
-  if self == no_blocks or @is_level(most) {
-    @search(Outline(site, sources, detail), sources, detail, most)
-  }
+  if self != no_blocks and not @is_level(most) { return }
+
+  self = @merged(Relief(survey.ground_in(site.tiles(sources), site.area)))
+  @search(site, @floor_of(site, sources), sources, detail, most)
 }
 
-fn Relief.search(edit self, square: Outline, sources: [Tile], detail: Int, most: Tolerance) {
-  self = @merged(Relief(square.ground))
-  is_settled = square.floor.shared_with(@lowest) == @lowest
-  if is_settled or not @is_level(most) { return }
+// Looks for lower blocks in a square that `highest` already takes in. Its lowest cell won't do in
+// place of its lowest block, since a block may take in several cells, or several tiles.
+fn Relief.search(
+  edit self,
+  site: Site,
+  floor: Ground,
+  sources: [Tile],
+  detail: Int,
+  most: Tolerance,
+) {
+  if @is_settled(floor, most) { return }
+
+  if not site.is_split_in_finest(sources, detail) {
+    @lowest = @lowest.shared_with(survey.ground_in(site.tiles(sources), site.area))
+    return
+  }
+
+  var quarters = arrays.map(site.quarters(sources), part => (part, @floor_of(part, sources)))
+  quarters.sort_by(((_, bound)) => bound.top else i16.min_value())
 
   // The lowest quarter usually settles the other three.
-  var quarters = arrays.map(square.site.quarters(sources), site => Outline(site, sources, detail))
-  quarters.sort_by(quarter => quarter.floor.top else i16.min_value())
-  for quarter in quarters { @search(quarter, sources, detail, most) }
+  @search(quarters[0].0, quarters[0].1, sources, detail, most)
+  if @is_settled(floor, most) or @is_under_a_tile(site, floor, sources, detail) { return }
+  for (part, bound) in quarters[1..] { @search(part, bound, sources, detail, most) }
 }
 
-// What a pass over its cells says about a square of the finest chart. Its lowest cell can't stand
-// in for its lowest block, since a block may take in several cells, or several tiles.
-data Outline {
-  site: Site,
-  ground: Ground,
-  floor: Ground,  // none of its blocks is lower than this, or better measured
+// Whether blocks that are no lower than `floor` can't change the answer.
+fn Relief.is_settled(self, floor: Ground, most: Tolerance) -> Bool {
+  not @is_level(most) or floor.shared_with(@lowest) == @lowest
 }
 
-fn Outline.new(site: Site, sources: [Tile], detail: Int) -> Outline {
-  ground = survey.ground_in(site.tiles(sources), site.area)
-  if not site.is_split_in_finest(sources, detail) { return Outline { site, ground, floor: ground } }
-
-  var floor = Ground {}, lowest_cell = ground
+// No block in the square is lower than this, or better measured. `highest` has to take it in.
+fn Relief.floor_of(self, site: Site, sources: [Tile]) -> Ground {
+  var floor = Ground {}, lowest_cell = @highest
   for tile in site.tiles(sources) {
     if not tile.area.overlaps(site.area) { continue }
     lowest = tile.lowest_in(site.area)
@@ -87,6 +98,28 @@ fn Outline.new(site: Site, sources: [Tile], detail: Int) -> Outline {
   }
 
   // Where there's no gap between the tiles, every block has a cell of one of them.
-  if not ground.is_incomplete { floor = floor.merged(lowest_cell) }
-  Outline { site, ground, floor }
+  if @highest.is_incomplete { floor } else { floor.merged(lowest_cell) }
+}
+
+// Whether one tile keeps all the square's blocks from being below `lowest`. Flat but rough ground
+// has low cells everywhere, and this saves following each one down to a block that has a higher one
+// too.
+fn Relief.is_under_a_tile(self, site: Site, floor: Ground, sources: [Tile], detail: Int) -> Bool {
+  if @lowest.is_incomplete and not floor.is_incomplete { return false }
+  feet = @lowest.top else return false
+
+  // No block is narrower than this.
+  nearby = site.tiles(sources)
+  var width = site.area.width()
+  for tile in nearby {
+    if not tile.area.overlaps(site.area) { continue }
+    while width > max(tile.spacing, detail) { width /= 2 }
+  }
+
+  // A cell that's twice that wide has a part to itself, so a look at the parts would only be slow.
+  nearby.any(tile => {
+    tile.area.encloses(site.area)
+      and tile.spacing < 2 * width
+      and tile.reaches_in_each(site.area, width, feet)
+  })
 }

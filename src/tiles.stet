@@ -164,6 +164,29 @@ pub fn Tile.is_level_in(self, area: Area) -> Bool {
   })
 }
 
+// Divides `square` into parts that are `width` meters wide, and says whether each of them overlaps
+// a cell that's stored as `feet` or higher.
+pub fn Tile.reaches_in_each(self, square: Area, width: Int, feet: Int) -> Bool {
+  require @area.encloses(square), width > 0, square.width() % width == 0
+
+  too_low = ((feet - 1) * Unit.feet.microns).floor_div(@unit.microns)
+  part_count = square.width() / width
+  column_runs = runs_of_cells(square.west - @area.west, width, part_count, @spacing)
+  runs_of_cells(square.south - @area.south, width, part_count, @spacing).all(((south, north)) => {
+    column_runs.all(((west, east)) => {
+      @rows[south..north].any(row => row[west..east].any(sample => sample > too_low))
+    })
+  })
+}
+
+// Returns the start and the end of the cells under each part, from `offset` meters into a tile.
+fn runs_of_cells(offset: Int, width: Int, part_count: Int, spacing: Spacing) -> List<(Int, Int)> {
+  List.filled_by(part_count, part => {
+    start = offset + part * width
+    (start / spacing, (start + width).ceil_div(spacing))
+  })
+}
+
 // A rectangle of a tile's cells.
 data Cells { first_row: Size, last_row: Size, first_column: Size, last_column: Size }
 

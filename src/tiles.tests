@@ -1,4 +1,5 @@
-import ./fixtures { Sketch }
+import sim
+import ./fixtures { Sketch, model_ground, random_sketches }
 
 const small = Sketch {
   west: -30,
@@ -48,4 +49,31 @@ test "an impossible header is refused, though its checksum is right" {
 
 test "another format's mark for a hole isn't taken for very low ground" {
   expect decode(Sketch { rows: [[1, 2], [-9999, 4]] }.file()) fails :impossible_height(1, 0)
+}
+
+test "a square's parts all reach the lowest of their highest points, and no more" (seed: u64) {
+  sketch = random_sketches(seed)[0]
+  area = sketch.area()
+  room = min(area.width(), area.north - area.south)
+  width = 1 + Sim.below(room)
+  side = width * (1 + Sim.below(room / width))
+  west = area.west + Sim.below(room - side + 1)
+  south = area.south + Sim.below(room - side + 1)
+
+  var tops = List<Int>()
+  for x in west..west + side by width {
+    for y in south..south + side by width {
+      tops.push(model_ground([sketch], square_at(x, y, width)).top else heights.lowest_feet - 1)
+    }
+  }
+
+  least = tops.min() else never
+  for feet in [max(least, heights.lowest_feet), least + 1] {
+    expect sketch.tile().reaches_in_each(square_at(west, south, side), width, feet)
+      == (feet <= least)
+  }
+}
+
+fn square_at(x: Int, y: Int, side: Int) -> Area {
+  Area { west: i32(x), south: i32(y), east: i32(x + side), north: i32(y + side) }
 }

@@ -37,9 +37,9 @@ for spelled, budget in [("900K", 900_000), ("900KiB", 921_600), ("1M", 10**6), (
     assert os.path.getsize("chart") > budget - 14, spelled
 
 
-def cpu_seconds(waypoints):
+def cpu_seconds(waypoints, budget=1_000_000, *options, tiles=tiles):
     before = os.times().children_user
-    cut(tiles, waypoints, 1_000_000, "--corridor", "0.05")
+    cut(tiles, waypoints, budget, "--corridor", "0.05", *options)
     return os.times().children_user - before
 
 
@@ -54,6 +54,15 @@ for shape, waypoints in {
 }.items():
     assert cpu_seconds(waypoints) < 20 * one_leg, shape
 
+# A fit has to judge blocks far outside the corridor, without building them all. On the checkered
+# plain, every block of 60 m has a low cell and is level, so that no search can end early.
+write_tile("plain", FEET, 30, 0, 0, [[(row + column) % 2 * 50 for column in range(4096)] for row in range(2)] * 2048)
+for ground, options, full_detail in [(tiles, [], 220_000), (["plain"], ["--detail", "60"], 55_000)]:
+    full = min(cpu_seconds(diagonal, full_detail, *options, tiles=ground) for _ in range(3))
+    for budget in [full_detail, full_detail // 5, 2000]:
+        fit = min(cpu_seconds(diagonal, budget, "--fit", *options, tiles=ground) for _ in range(3))
+        assert fit < 6 * full + 0.1, (ground[0], budget, fit, full)
+
 # The widest tile and the tallest, with the least spacing and the most, at opposite ends of the map.
 EDGE = 100_000_000
 write_tile("wide", FEET, 1, -EDGE, -EDGE, [[column % 7 - 2000 for column in range(65_535)]])
@@ -61,5 +70,7 @@ write_tile("tall", FEET, 3000, 0, -EDGE, [[row % 7] for row in range(65_535)])
 write_tile("coarse", FEET, 65_535, EDGE - 65_535, EDGE - 65_535, [[30_000]])
 for corridor in ["0", "90000000000000000"]:
     ends = [(-EDGE, -EDGE), (EDGE, EDGE)]
-    verdict = cut(["wide", "tall", "coarse"], ends, 2**63 - 1, "--corridor", corridor, "--step", "50000")
-    assert verdict == "Highest measured: 30,000 ft. INCOMPLETE: unmeasured ground may be higher."
+    for leeway in [[], ["--fit"], ["--tolerance", "32000"]]:
+        options = ["--corridor", corridor, "--step", "50000", *leeway]
+        verdict = cut(["wide", "tall", "coarse"], ends, 2**63 - 1, *options)
+        assert verdict == "Highest measured: 30,000 ft. INCOMPLETE: unmeasured ground may be higher."
