@@ -27,6 +27,17 @@ pub fn Relief.merged(self, other: Relief) -> Relief {
 
 // Returns the least tolerance at which the blocks are level, or none if there's no such tolerance.
 pub fn Relief.spread(self) -> Tolerance? {
+  // Storing `highest` in place of any of the blocks raises it by no more, and changes nothing else.
+  claim every block: Ground {
+    if result is some(feet) and block.includes(@lowest) and @highest.includes(block) {
+      block.is_incomplete == @highest.is_incomplete and match (block.top, @highest.top) {
+        (some(own), some(stored)) => own <= stored <= own + feet
+        (none, none) => true
+        else => false
+      }
+    }
+  }
+
   if @lowest.is_incomplete != @highest.is_incomplete { return none }
   highest = @highest.top else return 0
   highest - try @lowest.top
