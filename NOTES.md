@@ -36,6 +36,6 @@ None.
 - `--fit` takes the least tolerance at which the corridors fit, up to `--tolerance` or else 32,000 ft, and writes and prints just what that tolerance would. If none fits, the refusal gives the bytes needed at the most.
 - All the budget is used while there's detail left to keep, in squares that aren't level. Outside the corridors, the next block to be split is the one that's widest for its distance from them.
 - A route may leave the tiles. Those stretches are incomplete, and their height is `unknown` if nothing near them was measured.
-- Ground that only touches the edge of a corridor counts as inside it.
+- Ground that only touches the edge of a corridor, or is within a millimeter of that, counts as inside it.
 - A route's bars share one scale, from sea level to its highest point. An incomplete row is filled to the full width with `?`.
 - Profiles are printed only after the file has been written.

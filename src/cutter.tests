@@ -261,12 +261,18 @@ fn tolerant_request() -> Request {
 }
 
 fn model_is_within(reach: F64, legs: [Track], area: Area) -> Bool {
-  legs.any(leg => model_distance(leg, 0.0, model_length(leg), area) <= reach + 1e-5)
+  legs.any(leg => model_distance(leg, 0.0, model_length(leg), area) <= reach)
+}
+
+// NOTES.md says that a corridor is measured to the millimeter, and a strip's circle to the micron.
+fn model_is_in_corridor(request: Request, area: Area) -> Bool {
+  model_is_within(request.reach + 1e-3, request.tracks, area)
 }
 
 fn model_tolerance(request: Request, area: Area) -> Int {
   landings = request.strips.map(strip => Track { from: strip, to: strip })
-  if model_is_within(request.reach, landings, area) { 0 } else { request.tolerance else never }
+  is_at_a_strip = model_is_within(request.reach + 1e-6, landings, area)
+  if is_at_a_strip { 0 } else { request.tolerance else never }
 }
 
 fn split_squares(chart: Chart) -> Set<Area> {
@@ -281,7 +287,7 @@ test "the squares that aren't level are split: those in a corridor, and then the
     not model_is_level(blocks_in(finest, square), model_tolerance(request, square))
   })
 
-  needed = uneven.filter(square => model_is_within(request.reach, request.tracks, square))
+  needed = uneven.filter(square => model_is_in_corridor(request, square))
   expect least_budget(sources, request) == chart_file.size_for(needed.size)
   for count in [needed.size, (needed.size + uneven.size) / 2, uneven.size, uneven.size + 1000] {
     budget = chart_file.size_for(count)
@@ -302,7 +308,7 @@ test "in a corridor, a tolerance only raises heights, by at most itself and neve
 
   for node in finest_chart(sources, request).nodes {
     truth = node.block else continue
-    if not model_is_within(request.reach, request.tracks, node.area) { continue }
+    if not model_is_in_corridor(request, node.area) { continue }
 
     (_, stored) = blocks.first_where(((square, _)) => square.encloses(node.area)) else never
     expect stored.is_incomplete == truth.is_incomplete
