@@ -20,7 +20,7 @@ A height stands for its whole cell, and -32768 marks a hole. Any other height ha
 
 ## Routes
 
-A text file in UTF-8, whose lines end with LF or CR LF. Any other line break within a line is refused. A line `route NAME` begins a route, and is followed by at least two waypoints, each a line `EAST NORTH NAME`, or `strip EAST NORTH NAME` for a place where you land. If a waypoint's name has several words, the first can't be only digits, with or without a `+` or `-`. A leg is the straight line from one waypoint to the next. Blank lines, and lines that begin with `#`, are ignored.
+A text file in UTF-8, whose lines end with LF or CR LF. Any other line break within a line is refused. A line `route NAME` begins a route, and is followed by at least two waypoints, each a line `EAST NORTH NAME`, or `strip EAST NORTH NAME` for a place where you land, and want the true heights whatever `--tolerance` or `--fit` allows. If a waypoint's name has several words, the first can't be only digits, with or without a `+` or `-`. A leg is the straight line from one waypoint to the next. Blank lines, and lines that begin with `#`, are ignored.
 
     route Windy Pass
     strip 2000 9000 Lake

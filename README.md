@@ -25,9 +25,25 @@ Each row of a profile has the highest block in the corridor around that part of 
 | `--budget BYTES` | The most that the file may take. `64K` is 64,000, and `64KiB` is 65,536 | |
 | `--corridor NM` | How far the corridor reaches to each side of a leg, and past its ends | 0.5 |
 | `--detail METERS` | A block that's no wider than this isn't split, even in the corridor | 1 |
+| `--tolerance FEET` | Ground whose heights differ by no more than this stays one block. A whole number from 0 to 32000 | none |
+| `--fit` | Use the least tolerance at which the corridors fit, up to `--tolerance` if that's given | |
 | `--step NM` | The length of a profile's rows | 1 |
 
 If the corridor's detail doesn't fit, the command writes nothing, says what budget would do, and exits with 1. It exits with 2 for a bad option or input, and with 3 if it can't write.
+
+### Fitting a tight budget
+
+The demo's corridor needs 143,304 bytes. With `--budget 64K --fit`, it gives up some height instead, and says how much:
+
+    Tolerance: 20 ft. In the corridors, it raises no height by more than that.
+
+That's measured against the *finest chart*, which is what the same command would write with an unlimited budget, and without `--tolerance` or `--fit`. So it comes on top of anything that `--detail` costs. A square is *level* if that chart's blocks in it are all complete or all incomplete, and either have no heights or are all within the tolerance of each other. A level square stays one block, at its highest point, however much budget is left. Outside the corridors, a block can be any amount higher, as it can without a tolerance.
+
+Where you land, begin the waypoint's line with `strip`, as in `strip 2000 9700 Lake`. Within the corridor's reach of it, the tolerance is 0, so you get the finest chart's heights. Without either option, the word changes nothing.
+
+`--fit` never gives up a strip or the edge of a hole, so it can still be refused. It then gives the bytes needed at the most that it may choose. It usually takes one to three times as long as a cut with the corridors' full detail.
+
+### Inputs and output
 
 If `--out` names a regular file, or a link to one, it's replaced only if it's empty or begins with `CUT1`, as a chart does. Any other such file is left alone, and the command exits with 2, or with 3 if it can't read the file.
 
@@ -57,6 +73,9 @@ Write the file to your computer's own disk, and then copy it to the device. On a
 - A regular file is replaced only if it was empty, or began with `CUT1`, when it was read after the cut. Another program could still change it between that and the save. That an old chart does get replaced is only tested.
 - Changing a height to feet raises it by less than a foot.
 - The cut is asked for detail along every leg of every route that was read. That it keeps that detail is only tested.
+- It's also told of every strip that was read, and of `--tolerance` and `--fit` as they were given. A fit never chooses more than it's allowed.
+
+All of that holds at any tolerance, so none can lower the ground, hide a hole or take the file over the budget. That it raises heights by no more than it says is only tested.
 
 **The profiles,** for the ground that the program measures to be in a corridor. That measuring is only tested, so these proofs wouldn't notice a corridor that was too narrow or out of place.
 
@@ -73,7 +92,9 @@ These end at the text of each row's cells, and of the last line.
 - Every route's profile is printed, with its rows lined up under the right leg and its bars on one scale.
 - Routes and options are read correctly, including a budget's units, and a waypoint with spaces in its numbers is refused.
 - A block is no higher than its highest point, and isn't marked incomplete without cause. A row has no block from outside its corridor.
-- Every route's corridor keeps its detail, spare bytes go to the nearest ground, and a budget is refused only if it's too small.
+- Every route's corridor keeps the detail that's asked for, spare bytes go to the nearest ground, and a budget is refused only if it's too small.
+- In the corridors, a height is at most the printed tolerance above the finest chart's, and the same as it around a strip. Ground there is incomplete, or has no height, just where that chart says so. The rule for comparing the lowest block with the highest is proved, but finding those blocks isn't. Random cuts are compared with a model that looks at every block.
+- No level square is split, and `--fit` writes and prints just what the least tolerance that fits would.
 - The finest tile that isn't distant sets the blocks' widths. A fine tile that's far away costs only the splits of a larger root. At full detail, a distant tile's peaks and holes stay out of the corridors.
 - The file's layout is the one in FORMATS.md. A separate reader in Python checks that.
 - A crash leaves the old file or the new one, and so does a power cut if the disk has a journal.

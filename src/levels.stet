@@ -112,9 +112,8 @@ fn Relief.floor_of(self, site: Site, sources: [Tile]) -> Ground {
   if @highest.is_incomplete { floor } else { floor.merged(lowest_cell) }
 }
 
-// Whether one tile keeps all the square's blocks from being below `lowest`. Flat but rough ground
-// has low cells everywhere, and this saves following each one down to a block that has a higher one
-// too.
+// Whether one tile keeps all the square's blocks from being below `lowest`. Flat, rough ground has
+// low cells everywhere, and this saves following each down to a block that has a higher one too.
 fn Relief.is_under_a_tile(self, site: Site, floor: Ground, sources: [Tile], detail: Int) -> Bool {
   if @lowest.is_incomplete and not floor.is_incomplete { return false }
   feet = @lowest.top else return false
