@@ -1,5 +1,4 @@
 // Finds the least tolerance at which the corridors fit the budget, in one pass over them.
-import arrays
 import ./areas { Area }
 import ./bundles { Bundle }
 import ./chart_file
@@ -50,7 +49,7 @@ fn Tally.count(edit self, site: Site, sources: [Tile], request: Request) -> Reli
   if not tracks.is_in_corridor(@legs.distance_to(site.area), request.reach) { return none }
 
   quarters = site.quarters(sources)
-  counted = arrays.map(quarters, quarter => @count(quarter, sources, request))
+  counted = quarters.map(quarter => @count(quarter, sources, request))
 
   // Starting with what's been counted may save searching the other quarters.
   var relief = levels.no_blocks

@@ -1,6 +1,5 @@
 // Which squares are level. That's judged by the blocks of the finest chart, which is the one that
 // an unlimited budget would buy. It's far too large to build, so it's searched.
-import arrays
 import ./heights { Feet, Ground }
 import ./survey { Site }
 import ./tiles { Tile }
@@ -84,7 +83,7 @@ fn Relief.search(
     return
   }
 
-  var quarters = arrays.map(site.quarters(sources), part => (part, @floor_of(part, sources)))
+  var quarters = site.quarters(sources).map(part => (part, @floor_of(part, sources)))
   quarters.sort_by(((_, bound)) => bound.top else i16.min_value())
 
   // The lowest quarter usually settles the other three.
