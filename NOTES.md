@@ -1,20 +1,22 @@
 # Notes
 
 ## Open questions
-None.
+- Is it right that `--hide-below` never hides an `INCOMPLETE` row? The ticket leaves out the rows that are lower than FEET, and doesn't mention these. But their unmeasured ground may be higher, so "Stretches that aren't listed are below 3,000 ft" could be false of them, against rule 5. So they're printed, however low their measured ground is, and so are rows whose height is `unknown`.
 
 ## Rules that must always hold
 1. No stored height is below any source height that it covers, even after rounding or changing units, and even where tiles overlap.
 2. A block with unmeasured ground in it is marked incomplete, whether that's a hole in a tile or ground that no tile covers.
 3. The file fits my budget, or nothing is written and the file that I had is left alone.
 4. Along my routes I get the detail that the tiles have, unless I ask for less.
-5. A profile never shows a stretch as lower, or better measured, than the ground in its corridor.
+5. A profile never shows a stretch as lower, or better measured, than the ground in its corridor. That goes for a stretch that it says is below some height by leaving it out.
 6. A damaged tile is refused, and never read as lower ground.
 7. A file of mine that has something in it, and isn't a chart, is never replaced.
 8. No stored height is below any tile that I gave, and no hole is hidden, however distant the tile.
 9. Anywhere in my corridors, the stored height is at most the printed tolerance above the finest chart's. Within the corridor's reach of a strip, it's the same as the finest chart's.
 10. Anywhere in my corridors, ground is marked incomplete, or has no height, just where the finest chart says so.
 11. No tolerance lowers any ground, hides a hole or takes the file over my budget.
+12. `--hide-below` never changes the chart, or whether it fits my budget.
+13. With `--hide-below FEET`, every row at FEET or higher is printed.
 
 ## Other rules
 - Tiles and routes use whole meters east and north on one flat map, such as Alaska Albers. Latitudes and longitudes have to be projected first.
@@ -37,5 +39,8 @@ None.
 - All the budget is used while there's detail left to keep, in squares that aren't level. Outside the corridors, the next block to be split is the one that's widest for its distance from them.
 - A route may leave the tiles. Those stretches are incomplete, and their height is `unknown` if nothing near them was measured.
 - Ground that only touches the edge of a corridor, or is within a millimeter of that, counts as inside it.
-- A route's bars share one scale, from sea level to its highest point. An incomplete row is filled to the full width with `?`.
+- A route's bars share one scale, from sea level to its highest point, whichever rows are hidden. An incomplete row is filled to the full width with `?`.
+- `--hide-below` leaves out just the rows that are complete and lower than FEET, in the chart that's written. So 0 hides ground that's below sea level.
+- Rows that remain aren't joined, and no gap is marked. Columns are as wide as their headings and printed rows need. A leg with no rows left has no headings, but keeps its title and its last line, which is about the whole leg.
+- With `--hide-below`, the last of the opening lines gives its height, even if no row was left out.
 - Profiles are printed only after the file has been written.
