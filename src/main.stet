@@ -166,7 +166,7 @@ fn run(options: Options) {
   }
 
   // A route is laid out with a profile for each leg, which is safe for those same tiles.
-  claim before report.describe_route(route, leg_profiles) {
+  claim before report.describe_route(route, leg_profiles, _) {
     any read_tiles(names, _) returned sources {
       identical(names, options.tiles[..])
         and profiles.is_safe_route(leg_profiles, sources, route, to_meters(options.corridor))

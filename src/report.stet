@@ -10,15 +10,23 @@ const bar_width = 40
 
 pub type NauticalMiles = Decimal(2)
 
+// A height in feet, below which the pilot doesn't want to read about the ground.
+pub type Cutoff = Int where 0 <= it <= 30_000
+
 pub fn to_meters(distance: NauticalMiles) -> F64 {
   F64(distance.units) * meters_per_nautical_mile / 100.0
 }
 
 // Takes a profile for each leg. Their bars share one scale, so that the legs can be compared.
-pub fn describe_route(route: Route, leg_profiles: [List<Stretch>]) -> Text {
+pub fn describe_route(
+  route: Route,
+  leg_profiles: [List<Stretch>],
+  hide_below: Cutoff? = none,
+) -> Text {
   // What's laid out is the profiles themselves, on a scale that all their heights fit.
-  claim before describe_leg(stretches, scale) {
-    (any profile in leg_profiles { identical(stretches, profile[..]) })
+  claim before describe_leg(stretches, scale, cutoff) {
+    cutoff == hide_below
+      and (any profile in leg_profiles { identical(stretches, profile[..]) })
       and every stretch in stretches {
         if stretch.ground.top is some(feet) { feet <= scale }
       }
@@ -29,28 +37,58 @@ pub fn describe_route(route: Route, leg_profiles: [List<Stretch>]) -> Text {
   for i, leg in route.legs() {
     title = "{route.name}, leg {i + 1}: {leg.from.name} to {leg.to.name}"
     text.add("\n{printf.replace_control_chars(title)}\n")
-    text.add(describe_leg(leg_profiles[i], full_bar_feet))
+    text.add(describe_leg(leg_profiles[i], full_bar_feet, hide_below))
   }
 
   text
 }
 
-fn describe_leg(stretches: [Stretch], full_bar_feet: Int) -> Text {
+fn describe_leg(stretches: [Stretch], full_bar_feet: Int, hide_below: Cutoff?) -> Text {
+  // The table is of the stretches that aren't known to be low, in their order.
+  claim before tabulate(listed, scale) {
+    scale == full_bar_feet
+      and identical(
+        listed,
+        stretches.filter(stretch => not is_known_below(stretch.ground, hide_below)),
+      )
+  }
+
+  // The last line is no lower, or better measured, than any stretch, listed or not.
+  claim any whole: Ground {
+    result.ends_with(last_line_for(whole) + "\n")
+      and every stretch in stretches { whole.includes(stretch.ground) }
+  }
+
+  listed = stretches.filter(stretch => is_listed(stretch.ground, hide_below))
+  "{tabulate(listed, full_bar_feet)}{verdict(overall(stretches))}\n"
+}
+
+// Unmeasured ground may be at any height, so it's never left out as low.
+fn is_listed(ground: Ground, hide_below: Cutoff?) -> Bool {
+  cutoff = hide_below else return true
+  top = ground.top else return true
+  ground.is_incomplete or top >= cutoff
+}
+
+spec fn is_known_below(ground: Ground, hide_below: Cutoff?) -> Bool {
+  hide_below is some(cutoff)
+    and not ground.is_incomplete
+    and ground.top is some(top)
+    and top < cutoff
+}
+
+fn tabulate(stretches: [Stretch], full_bar_feet: Int) -> Text {
   // Below its heading, the table has a row for each stretch.
   claim before unicode.format_table(rows, _) {
     rows.size == 1 + stretches.size
       and every i, stretch in stretches { is_row_for(rows[1 + i], stretch, full_bar_feet) }
   }
 
-  // The last line is no lower, or better measured, than any of them.
-  claim any whole: Ground {
-    result.ends_with(last_line_for(whole) + "\n")
-      and every stretch in stretches { whole.includes(stretch.ground) }
-  }
+  if stretches.is_empty() { return "" }
 
   heading: List<Text> = ["from nm", "to nm", "top ft"]
   rows = [heading] + stretches.map(stretch => row(stretch, full_bar_feet))
-  "{unicode.format_table(rows, [:right, :right, :right])}{verdict(overall(stretches))}\n"
+  unicode.format_table(rows, [:right, :right, :right])
 }
 
 spec fn is_row_for(cells: [Text], stretch: Stretch, full_bar_feet: Int) -> Bool {
