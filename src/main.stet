@@ -9,7 +9,7 @@ import ./handheld
 import ./levels { Tolerance }
 import ./planner { Request }
 import ./profiles
-import ./report { NauticalMiles, to_meters }
+import ./report { Cutoff, NauticalMiles, to_meters }
 import ./routes { Route }
 import ./tile_format
 import ./tiles { Tile }
@@ -39,6 +39,7 @@ data Options {
   tolerance: Tolerance?,     // merge ground whose heights differ by at most this many feet
   fit: Bool,                 // use the least tolerance that fits the budget, up to any --tolerance
   step: Step = 1.0,          // nautical miles for each row of a profile
+  hide_below: Cutoff?,       // leave out rows lower than this many feet, unless they're incomplete
 }
 
 Options is cli.Cli {
@@ -49,7 +50,8 @@ Options is cli.Cli {
   corridor as "--corridor NM",
   detail as "--detail METERS",
   tolerance as "--tolerance FEET",
-  step as "--step NM"
+  step as "--step NM",
+  hide_below as "--hide-below FEET"
 }
 
 type TileFiles = List<cli.File> where it.size > 0
@@ -173,6 +175,9 @@ fn run(options: Options) {
     }
   }
 
+  // Rows are hidden only as the pilot asked.
+  claim before report.describe_route(_, _, cutoff) { cutoff == options.hide_below }
+
   out = options.out.path()
   if is_output(standard_output(), out) {
     fail Failure.bad_input("{out}: the profiles are printed there, so it can't be the output")
@@ -195,7 +200,7 @@ fn run(options: Options) {
   var output = summary(cut, options)
   for route in flights {
     leg_profiles = profiles.of_route(cut.chart, route, request.reach, to_meters(options.step))
-    output.add(report.describe_route(route, leg_profiles))
+    output.add(report.describe_route(route, leg_profiles, options.hide_below))
   }
 
   io.with_stdout(add => add(output)) catch e {
@@ -315,10 +320,15 @@ fn summary(cut: Cut, options: Options) -> Text {
     + "Blocks: {block_count.with_commas()} ({incomplete_count.with_commas()} incomplete).\n"
     + "Each row has the highest ground within {options.corridor} nm of that part of the leg.\n"
     + (cut.tolerance.map(feet => tolerance_line(feet)) else "")
+    + (options.hide_below.map(feet => cutoff_line(feet)) else "")
 }
 
 fn tolerance_line(feet: Int) -> Text {
   "Tolerance: {feet.with_commas()} ft. In the corridors, it raises no height by more than that.\n"
+}
+
+fn cutoff_line(feet: Int) -> Text {
+  "Stretches that aren't listed are below {feet.with_commas()} ft.\n"
 }
 
 fn refusal(needed: Int, budget: Int) -> Text {

@@ -665,3 +665,143 @@ test "a second --fit is refused, but a tile may have that name" with scenarios {
     expect cut_terraces("--fit --budget 1K -- --fit").exit_code == 0
   })
 }
+
+// ## Hiding low rows
+
+// Checks the exit code and the chart against those without --hide-below, and returns what's
+// printed.
+fn cut_hiding(feet: Int, options: Str = "--budget 1000", tile: Str = "valley.tile") -> Text {
+  expect cut_terraces(options, tile).exit_code == 0
+  chart = read_file_bytes("out.cut")
+  write_file("out.cut", old_chart)
+
+  reply = cut_terraces("{options} --hide-below {feet}", tile)
+  expect reply.exit_code == 0 and reply.stderr == "" and read_file_bytes("out.cut") == chart
+  reply.stdout
+}
+
+fn high_stretches(feet: Str, first_leg: Str) -> Text {
+  """
+    Wrote 68 of 1,000 bytes. Blocks: 16 (0 incomplete).
+    Each row has the highest ground within 0.10 nm of that part of the leg.
+    Stretches that aren't listed are below {feet} ft.
+
+    Pass, leg 1: Lake to Mine
+    {first_leg}
+
+    """
+}
+
+test "a row at exactly --hide-below is printed, and a lower one isn't" with scenarios {
+  rows = """
+    from nm  to nm  top ft
+       0.25   0.50   1,100  #######################################
+       0.50   0.75   1,150  ########################################
+       0.75   0.83   1,150  ########################################
+    Highest: 1,150 ft.
+    """
+  on_the_terraces(() => { expect cut_hiding(1100) == high_stretches("1,100", rows) })
+}
+
+test "nothing marks the gap that a hidden row leaves" with scenarios {
+  saddle = Sketch {
+    spacing: 512,
+    rows: [
+      [2100, 1050, 1100, 2400],
+      [1800, 1060, 1300, 1400],
+      [1100, 1110, 1800, 2100],
+      [1120, 1150, 2400, 2642],
+    ],
+  }
+
+  rows = """
+    from nm  to nm  top ft
+       0.00   0.25   2,100  ###################################
+       0.50   0.75   2,400  ########################################
+       0.75   0.83   2,400  ########################################
+    Highest: 2,400 ft.
+    """
+  on_the_terraces(() => {
+    write_file("saddle.tile", saddle.file())
+    expect cut_hiding(1101, tile: "saddle.tile") == high_stretches("1,101", rows)
+  })
+}
+
+test "a leg whose rows are all hidden has no headings" with scenarios {
+  one_left = """
+    Highest: 1,150 ft.
+
+    Pass, leg 2: Mine to Ridge
+    from nm  to nm  top ft
+       0.25   0.50   2,100  ################################
+       0.50   0.75   2,644  ########################################
+       0.75   0.83   2,644  ########################################
+    Highest: 2,644 ft.
+    """
+  none_left = """
+    Highest: 1,150 ft.
+
+    Pass, leg 2: Mine to Ridge
+    Highest: 2,644 ft.
+    """
+  on_the_terraces(() => {
+    write_file("routes", "route Pass\n256 256 Lake\n1792 256 Mine\n1792 1792 Ridge\n")
+    expect cut_hiding(2000) == high_stretches("2,000", one_left)
+    expect cut_hiding(30_000) == high_stretches("30,000", none_left)
+  })
+}
+
+test "the height is given even if no row is hidden" with scenarios {
+  rows = """
+    from nm  to nm  top ft
+       0.00   0.25   1,040  #####################################
+       0.25   0.50   1,100  #######################################
+       0.50   0.75   1,150  ########################################
+       0.75   0.83   1,150  ########################################
+    Highest: 1,150 ft.
+    """
+  on_the_terraces(() => { expect cut_hiding(0) == high_stretches("0", rows) })
+}
+
+test "a tolerance can raise a row enough to be printed" with scenarios {
+  stdout = """
+    Wrote 50 of 50 bytes. Blocks: 7 (0 incomplete).
+    Each row has the highest ground within 0.10 nm of that part of the leg.
+    Tolerance: 30 ft. In the corridors, it raises no height by more than that.
+    Stretches that aren't listed are below 1,050 ft.
+
+    Pass, leg 1: Lake to Mine
+    from nm  to nm  top ft
+    {west_merged}
+
+    """
+  on_the_terraces(() => { expect cut_hiding(1050, "--budget 50 --fit") == stdout })
+}
+
+test "hiding rows doesn't help a chart to fit" with scenarios {
+  on_the_terraces(() => {
+    refusal = cut_terraces("--budget 55")
+    expect refusal.exit_code == 1 and cut_terraces("--budget 55 --hide-below 30000") == refusal
+    expect read_file_bytes("out.cut") is none
+  })
+}
+
+test "--hide-below takes one whole number from 0 to 30000" with scenarios {
+  value = each(
+    "30001",
+    "-1",
+    "1.5",
+    "3,000",
+    "3000ft",
+    "3e3",
+    "0x10",
+    "",
+    "1100 --hide-below 1200",
+    "0 --hide-below 0",
+  )
+  on_the_terraces(() => {
+    reply = cut_terraces("--budget 1000 --hide-below {value}")
+    expect reply.exit_code == 2 and reply.stdout == "" and reply.stderr.contains("--hide-below")
+    expect read_file_bytes("out.cut") is none
+  })
+}

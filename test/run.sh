@@ -71,4 +71,4 @@ expect_exit 3 "$PROGRAM" tile --routes routes --budget 38 --out loop
 
 expect_exit 0 "$PROGRAM" --help
 expect_text out usage
-for word in '--tolerance FEET' --fit strip; do expect_text out "$word"; done
+for word in '--tolerance FEET' --fit strip '--hide-below FEET'; do expect_text out "$word"; done
