@@ -53,6 +53,12 @@ fn describe_leg(stretches: [Stretch], full_bar_feet: Int, hide_below: Cutoff?) -
       )
   }
 
+  // A stretch that has no row was all measured, and is lower than the pilot asked to see.
+  claim every stretch in stretches {
+    has_row_for(result, stretch, full_bar_feet)
+      or (hide_below is some(cutoff) and Ground { top: i16(cutoff - 1) }.includes(stretch.ground))
+  }
+
   // The last line is no lower, or better measured, than any stretch, listed or not.
   claim any whole: Ground {
     result.ends_with(last_line_for(whole) + "\n")
@@ -84,11 +90,20 @@ fn tabulate(stretches: [Stretch], full_bar_feet: Int) -> Text {
       and every i, stretch in stretches { is_row_for(rows[1 + i], stretch, full_bar_feet) }
   }
 
+  claim every stretch in stretches { has_row_for(result, stretch, full_bar_feet) }
+
   if stretches.is_empty() { return "" }
 
   heading: List<Text> = ["from nm", "to nm", "top ft"]
   rows = [heading] + stretches.map(stretch => row(stretch, full_bar_feet))
   unicode.format_table(rows, [:right, :right, :right])
+}
+
+// Whether the text begins with a table that has this stretch's row.
+spec fn has_row_for(text: Str, stretch: Stretch, full_bar_feet: Int) -> Bool {
+  any unicode.format_table(rows, _) returned laid_out {
+    text.starts_with(laid_out) and any cells in rows { is_row_for(cells, stretch, full_bar_feet) }
+  }
 }
 
 spec fn is_row_for(cells: [Text], stretch: Stretch, full_bar_feet: Int) -> Bool {
