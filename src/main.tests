@@ -805,3 +805,74 @@ test "--hide-below takes one whole number from 0 to 30000" with scenarios {
     expect read_file_bytes("out.cut") is none
   })
 }
+
+// A slow model, which strikes rows out of what's printed without the option. Any spaces between
+// words count as one, since the columns may narrow.
+fn model_hiding(stdout: Str, feet: Int) -> List<Text> {
+  sections = stdout.split_text("\n\n").list()
+  var kept = squeezed_lines(sections[0])
+  kept.push("Stretches that aren't listed are below {feet.with_commas()} ft.")
+  for section in sections[1..] {
+    lines = squeezed_lines(section)
+    rows = lines[2..lines.size - 1].filter(row => {
+      shown = ground_shown(row)
+      shown.is_incomplete or (shown.top is some(top) and top >= feet)
+    })
+
+    kept.extend(["", lines[0]])
+    if not rows.is_empty() { kept.push(lines[1]) }
+    kept.extend(rows)
+    kept.push(lines[lines.size - 1])
+  }
+
+  kept
+}
+
+fn squeezed_lines(text: Str) -> List<Text> {
+  text.lines().map(line => line.words().list().join(" "))
+}
+
+test "--hide-below strikes out just the low, complete rows, and changes no chart" (seed: u64)
+    with scenarios {
+  region = random_region(seed)
+  var routes_text = "", longest = 0.0
+  for _ in 0..1 + Sim.below(3) {
+    waypoints = List.filled_by(2 + Sim.below(4), _ => region.random_waypoint())
+    routes_text.add("route R\n")
+    for i, point in waypoints {
+      routes_text.add("{point.x} {point.y} W\n")
+      if i > 0 {
+        longest = max(longest, model_length(Track { from: waypoints[i - 1], to: point }))
+      }
+    }
+  }
+
+  step = (longest / 10.0 / 18.52 + 1.0).floor() / 100.0
+  budget = sim.one_of([100, 100_000])
+  leeway = sim.one_of(["", "--fit", "--tolerance 500"])
+  var command = "-r routes -b {budget} --corridor 0 --step {step} {leeway}"
+
+  with_tool(() => {
+    write_file("routes", routes_text)
+    for i, sketch in region.sketches {
+      write_file("tile{i}", sketch.file())
+      command.add(" tile{i}")
+    }
+
+    // Most of the heights to try are a row's own, or a foot above it.
+    plain = run_command("{command} -o plain")
+    tops = plain.stdout.lines()
+      .filter(line => line.contains("#"))
+      .filter_map(row => ground_shown(row).top)
+    feet = sim.one_of([0, 30_000] + tops.map(top => top + Sim.below(2)))
+
+    reply = run_command("{command} -o hiding --hide-below {feet}")
+    expect read_file_bytes("hiding") == read_file_bytes("plain")
+    if plain.exit_code == 1 {
+      expect reply == plain
+    } else {
+      expect reply.exit_code == 0
+        and squeezed_lines(reply.stdout) == model_hiding(plain.stdout, feet)
+    }
+  })
+}

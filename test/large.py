@@ -74,3 +74,13 @@ for corridor in ["0", "90000000000000000"]:
         options = ["--corridor", corridor, "--step", "50000", *leeway]
         verdict = cut(["wide", "tall", "coarse"], ends, 2**63 - 1, *options)
         assert verdict == "Highest measured: 30,000 ft. INCOMPLETE: unmeasured ground may be higher."
+
+# A leg of 76,000 rows begins over low ground, which is hidden, and then leaves the tiles.
+ends = [(100_000, 100_000), (EDGE, EDGE)]
+pathlib.Path("routes").write_text("route R\n" + "".join(f"{x} {y} W\n" for x, y in ends))
+command = [os.environ["PROGRAM"], *tiles, "-r", "routes", "-b", "1M", "-o"]
+whole = subprocess.check_output([*command, "whole"], text=True).splitlines()
+high = subprocess.check_output([*command, "high", "--hide-below", "997"], text=True).splitlines()
+assert pathlib.Path("high").read_bytes() == pathlib.Path("whole").read_bytes()
+assert 76_000 < len(high) < len(whole)
+assert high[6:] == [line for line in whole if "INCOMPLETE" in line]
