@@ -28,8 +28,38 @@ Each row of a profile has the highest block in the corridor around that part of 
 | `--tolerance FEET` | Ground whose heights differ by no more than this stays one block. A whole number from 0 to 32000 | none |
 | `--fit` | Use the least tolerance at which the corridors fit, up to `--tolerance` if that's given | |
 | `--step NM` | The length of a profile's rows | 1 |
+| `--hide-below FEET` | Leave out the rows that are lower than this, unless they're `INCOMPLETE`. A whole number from 0 to 30000 | none |
 
 If the corridor's detail doesn't fit, the command writes nothing, says what budget would do, and exits with 1. It exits with 2 for a bad option or input, and with 3 if it can't write.
+
+### Printing only the high stretches
+
+With `--hide-below 3000`, the demo writes the same file, and prints:
+
+    Wrote 256,000 of 256,000 bytes. Blocks: 109,702 (263 incomplete).
+    Each row has the highest ground within 0.50 nm of that part of the leg.
+    Stretches that aren't listed are below 3,000 ft.
+
+    Windy Pass, leg 1: Lake to The forks
+    Highest: 1,880 ft.
+
+    Windy Pass, leg 2: The forks to Summit
+    from nm  to nm  top ft
+       2.00   3.00   3,580  #####################################
+       3.00   4.00   3,682  ######################################
+       4.00   4.98   3,596  #####################################
+    Highest: 3,682 ft.
+
+    Windy Pass, leg 3: Summit to Mine
+    from nm  to nm  top ft
+       0.00   1.00   3,925  ########################################
+       1.00   2.00   3,914  ########################################
+       2.00   3.00   3,520  ####################################
+       4.00   5.00   2,795  #############################??????????? INCOMPLETE
+       5.00   5.51   1,996  #####################??????????????????? INCOMPLETE
+    Highest measured: 3,925 ft. INCOMPLETE: unmeasured ground may be higher.
+
+A row at exactly that height is printed. So is every `INCOMPLETE` row, since its unmeasured ground may be higher. Nothing marks a gap, so read the distances. A leg's last line is still about the whole leg. The rows come from the chart that's written, so a tolerance can raise one enough to be printed.
 
 ### Fitting a tight budget
 
@@ -79,10 +109,11 @@ All of that holds at any tolerance, so none can lower the ground, hide a hole or
 
 **The profiles,** for the ground that the program measures to be in a corridor. That measuring is only tested, so these proofs wouldn't notice a corridor that was too narrow or out of place.
 
-- A leg's rows run from its start to its end, with no gap.
+- Before any are hidden, a leg's rows run from its start to its end, with no gap.
 - A row's height is never below any tile's height in its corridor. It says `INCOMPLETE` if a tile has a hole there, or if no tile covers some of it.
 - A bar is never too short for its row's height, and no height is off the end of its scale.
-- A leg's last line is no lower than any of its rows, and says `INCOMPLETE` if any of them has unmeasured ground.
+- A row is left out only if you gave `--hide-below`, and then just if it's complete and lower than that. So every row at that height or higher is kept, and so is every row with unmeasured ground. They keep their order.
+- A leg's last line is no lower than any of its rows, hidden or not, and says `INCOMPLETE` if any of them has unmeasured ground.
 
 These end at the text of each row's cells, and of the last line.
 
@@ -90,6 +121,7 @@ These end at the text of each row's cells, and of the last line.
 
 - A corridor takes in all the ground within its reach. That covers nautical miles, a leg's length, where each row's part of it lies, and the floating-point distances in src/tracks.stet. Random flights, at many scales and all over the map, are compared with a model that has its own geometry.
 - Every route's profile is printed, with its rows lined up under the right leg and its bars on one scale.
+- `--hide-below` changes neither the chart nor whether it fits, and the opening lines give its height. A leg with no rows left has no headings.
 - Routes and options are read correctly, including a budget's units, and a waypoint with spaces in its numbers is refused.
 - A block is no higher than its highest point, and isn't marked incomplete without cause. A row has no block from outside its corridor.
 - Every route's corridor keeps the detail that's asked for, spare bytes go to the nearest ground, and a budget is refused only if it's too small.
