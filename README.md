@@ -93,39 +93,43 @@ Write the file to your computer's own disk, and then copy it to the device. On a
 - The reader accepts every tile that follows FORMATS.md, and refuses every other. No file can make it panic. Damage that leaves a valid tile with the right checksum can't be seen.
 - Nothing is saved until every tile on the command line has been read and accepted.
 
-**The saved file.** The first two go from the bytes of those tiles, however distant, to the bytes that are saved, for every point that a device could look up. src/handheld.stet restates how it does that.
+**The saved file.** The first two rules hold for every point that a device could look up, and every tile, however distant. They compare the tiles' bytes with the bytes that are saved. src/handheld.stet restates the device's lookup for the proofs.
 
 - The stored height is never below any tile's height at that point, after changing units and rounding.
 - The point's block is marked incomplete if a tile has a hole there, or if no tile covers it.
 - The file is no larger than the budget. Turning a budget such as `2MiB` into bytes is only tested.
 - Only the `--out` file is ever saved, and not even that if the budget or an input is refused.
-- It's saved only after the system has said that it isn't a tile on the command line, the file of routes or standard output.
+- Before it's saved, it's checked not to be one of your tiles, your file of routes or standard output.
 - A regular file is replaced only if it was empty, or began with `CUT1`, when it was read after the cut. Another program could still change it between that and the save. That an old chart does get replaced is only tested.
 - Changing a height to feet raises it by less than a foot.
-- The cut is asked for detail along every leg of every route that was read. That it keeps that detail is only tested.
-- It's also told of every strip that was read, and of `--tolerance` and `--fit` as they were given. A fit never chooses more than it's allowed.
+- Every leg and strip that was read reaches the code that chooses the blocks, and so do `--detail`, `--tolerance` and `--fit`. That it then keeps the detail along those legs, and the true heights at those strips, is only tested.
+- `--fit` never reports a tolerance above `--tolerance`, or above 32,000 ft.
 
 All of that holds at any tolerance, so none can lower the ground, hide a hole or take the file over the budget. That it raises heights by no more than it says is only tested.
 
-**The profiles,** for the ground that the program measures to be in a corridor. That measuring is only tested, so these proofs wouldn't notice a corridor that was too narrow or out of place.
+**The profiles.**
 
-- Before any are hidden, a leg's rows run from its start to its end, with no gap.
+- A leg's rows cover it from start to end with no gap, counting any that are hidden.
 - A row's height is never below any tile's height in its corridor. It says `INCOMPLETE` if a tile has a hole there, or if no tile covers some of it.
 - A bar is never too short for its row's height, and no height is off the end of its scale.
-- A row is left out only if you gave `--hide-below`, and then just if it's complete and lower than that. So every row at that height or higher is kept, and so is every row with unmeasured ground. They keep their order.
+- `--hide-below` leaves out just the rows that are complete and lower than its height. Every other row is kept, in order. Without it, all are kept.
 - A leg's last line is no lower than any of its rows, hidden or not, and says `INCOMPLETE` if any of them has unmeasured ground.
 
-These end at the text of each row's cells, and of the last line.
+Three things that these rules rely on are only tested:
+
+- Which ground is in a row's corridor. The proofs wouldn't notice a corridor that was too narrow or out of place.
+- The distances that a row shows under `from nm` and `to nm`.
+- The printing: that each leg's rows and last line reach the screen, under that leg's title.
 
 ## What's only tested
 
 - A corridor takes in all the ground within its reach. That covers nautical miles, a leg's length, where each row's part of it lies, and the floating-point distances in src/tracks.stet. Random flights, at many scales and all over the map, are compared with a model that has its own geometry.
 - Every route's profile is printed, with its rows lined up under the right leg and its bars on one scale.
 - `--hide-below` changes neither the chart nor whether it fits, and the opening lines give its height. A leg with no rows left has no headings.
-- Routes and options are read correctly, including a budget's units, and a waypoint with spaces in its numbers is refused.
+- Routes and options are read correctly, including a budget's units, and a waypoint such as `2 100 900 Mine` is refused.
 - A block is no higher than its highest point, and isn't marked incomplete without cause. A row has no block from outside its corridor.
 - Every route's corridor keeps the detail that's asked for, spare bytes go to the nearest ground, and a budget is refused only if it's too small.
-- In the corridors, a height is at most the printed tolerance above the finest chart's, and the same as it around a strip. Ground there is incomplete, or has no height, just where that chart says so. The rule for comparing the lowest block with the highest is proved, but finding those blocks isn't. Random cuts are compared with a model that looks at every block.
+- In the corridors, a height is at most the printed tolerance above the finest chart's, and the same as it around a strip. Ground there is incomplete, or has no height, just where that chart says so. Random cuts are compared with a model that looks at every block.
 - No level square is split, and `--fit` writes and prints just what the least tolerance that fits would.
 - The finest tile that isn't distant sets the blocks' widths. A fine tile that's far away costs only the splits of a larger root. At full detail, a distant tile's peaks and holes stay out of the corridors.
 - The file's layout is the one in FORMATS.md. A separate reader in Python checks that.
