@@ -57,6 +57,27 @@ for name in damaged missing; do
   cmp chart "$name"
 done
 
+# A file that's named by a descriptor can't be replaced whole, so it's refused.
+own_name="give the file's own name as the output"
+printf 'CUT1, from an earlier run with a larger budget\n' > earlier
+
+cp earlier c.cut
+expect_exit 2 sh -c '"$PROGRAM" tile -r routes -b 38 -o /dev/stderr 2>>c.cut'
+test ! -s out
+{ cat earlier; echo "terrain-cut: /dev/stderr: $own_name"; } | cmp - c.cut
+
+cp earlier c.cut
+expect_exit 2 sh -c '"$PROGRAM" tile -r routes -b 38 -o /dev/fd/2 2<>c.cut'
+test ! -s out
+echo "terrain-cut: /dev/fd/2: $own_name" | cmp - c.cut
+
+# No file may grow here, so what's printed goes to a pipe.
+cp earlier c.cut
+said=$(ulimit -f 0; "$PROGRAM" tile -r routes -b 38 -o /dev/fd/3 3>>c.cut 2>&1 || echo "exit $?")
+cmp earlier c.cut
+test "$said" = "terrain-cut: /dev/fd/3: $own_name
+exit 2"
+
 # What isn't a regular file isn't read.
 expect_exit 0 "$PROGRAM" tile --routes routes --budget 38 --out /dev/null
 mkfifo pipe
