@@ -17,13 +17,16 @@
 11. No tolerance lowers any ground, hides a hole or takes the file over my budget.
 12. `--hide-below` never changes the chart, or whether it fits my budget.
 13. With `--hide-below FEET`, every row at FEET or higher is printed.
+14. However I name my output file, it ends up as just the new chart, within my budget, or nothing is saved to it.
 
 ## Other rules
 - Tiles and routes use whole meters east and north on one flat map, such as Alaska Albers. Latitudes and longitudes have to be projected first.
 - A budget that's too tight for the detail asked for is refused, and never blurs the route. The pilot can ask for less, with `--corridor`, `--detail`, `--tolerance` or `--fit`. The refusal suggests `--fit`, unless that was given.
 - One tile doesn't clear another's hole. It lends its height, but the block stays incomplete, since a coarse tile can miss a peak.
 - An output file that is also one of the inputs, or is where the profiles are printed, is refused.
-- An output that isn't a chart, or can't be read, is reported after any bad input, and in place of a budget that's too small.
+- An output that isn't a chart, can't be read or needs its own name is reported after any bad input, and in place of a budget that's too small.
+- An output needs its own name if it's a regular file that's named from /dev (other than /dev/shm) or /sys, as `/dev/stdin` and `/dev/fd/3/c.cut` may be. That's said only of a chart or an empty file.
+- No file is created by such a name, since a failed save would leave part of it. The command says that there's no such file, and exits with 3.
 - An option that's given twice is refused. Several routes go in one file.
 - Any Unicode space, such as a no-break space, ends the first word of a waypoint's name. A line with a bad position is refused for that, whatever its name.
 - A tile is distant if all of it is farther from every leg than the corridor's reach plus twice the widest spacing of any tile given. A tile at exactly that distance, to the micron, isn't distant.

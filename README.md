@@ -77,6 +77,8 @@ Where you land, begin the waypoint's line with `strip`, as in `strip 2000 9700 L
 
 If `--out` names a regular file, or a link to one, it's replaced only if it's empty or begins with `CUT1`, as a chart does. Any other such file is left alone, and the command exits with 2, or with 3 if it can't read the file.
 
+Give the file's own name. If `/dev/stderr`, `/dev/fd/3` or the like leads to a regular file, the command saves nothing and exits with 2, since it couldn't replace that file whole. `/dev/null` is fine, and so is standard error if it's a pipe or a terminal. If you send standard error to a chart, any message still goes there, and damages it.
+
 Write a waypoint's numbers without spaces. If its name has several words, the first can't be only digits, with or without a sign, since `2 100 900 Mine` could mean two places. So write `40 Mile` as `40-Mile`. The names `7` and `Mile 101` are fine, and so is `route 40 Mile`. That leaves `2 100 900`, with the name forgotten, as a waypoint named `900` at (2, 100).
 
 You can name all your tiles without sorting them. The finest one that isn't distant sets the smallest block. A tile is distant if it's beyond every corridor by more than twice the widest spacing of any tile that you name. It's still checked, and lends its heights and holes to the blocks over it, but its own cells don't set their widths unless every tile is distant.
@@ -97,7 +99,7 @@ Write the file to your computer's own disk, and then copy it to the device. On a
 
 - The stored height is never below any tile's height at that point, after changing units and rounding.
 - The point's block is marked incomplete if a tile has a hole there, or if no tile covers it.
-- The file is no larger than the budget. Turning a budget such as `2MiB` into bytes is only tested.
+- The bytes that are saved are no more than the budget. That the file then holds just those, however it's named, is only tested. Turning a budget such as `2MiB` into bytes is only tested.
 - Only the `--out` file is ever saved, and not even that if the budget or an input is refused.
 - Before it's saved, it's checked not to be one of your tiles, your file of routes or standard output.
 - A regular file is replaced only if it was empty, or began with `CUT1`, when it was read after the cut. Another program could still change it between that and the save. That an old chart does get replaced is only tested.
@@ -133,6 +135,7 @@ Three things that these rules rely on are only tested:
 - No level square is split, and `--fit` writes and prints just what the least tolerance that fits would.
 - The finest tile that isn't distant sets the blocks' widths. A fine tile that's far away costs only the splits of a larger root. At full detail, a distant tile's peaks and holes stay out of the corridors.
 - The file's layout is the one in FORMATS.md. A separate reader in Python checks that.
+- However the output is named, it ends up as just the new chart, or nothing is saved to it.
 - A crash leaves the old file or the new one, and so does a power cut if the disk has a journal.
 
 ## What's checked at run time

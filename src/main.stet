@@ -222,13 +222,29 @@ fn write_chart(out: Path, sources: [Tile], request: Request) -> Cut {
     after cutter.cut(_, _) returned _ { was_found_expendable(saved) }
   }
 
+  // A regular file is never written in place, or created that way.
+  claim before io.save(saved, _, _) {
+    if is_written_in_place(saved) {
+      (any io.stat(looked_at) returned found { looked_at == saved and found?.kind != :file })
+        and any io.stat_no_follow(looked_at) returned found {
+          looked_at == saved and found is not none
+        }
+    }
+  }
+
   cut = cutter.cut(sources, request) catch e {
-    check_expendable(out)  // A larger budget wouldn't mend this, so it's said first.
+    check_replaceable(out)  // A larger budget wouldn't mend this, so it's said first.
     fail Failure.over_budget(e.needed, request.budget)
   }
 
-  check_expendable(out)
-  io.save(out, cut.file) catch e { fail Failure.write_failed("{e.unquoted()}") }
+  check_replaceable(out)
+  {
+    if is_written_in_place(out) and io.stat_no_follow(out) is none { fail io.error(out, :missing) }
+    io.save(out, cut.file)
+  } catch e {
+    fail Failure.write_failed("{e.unquoted()}")
+  }
+
   cut
 }
 
@@ -241,20 +257,37 @@ spec fn was_found_expendable(path: Path) -> Bool {
     }
 }
 
-fn check_expendable(out: Path) {
+// Refuses a regular file that mustn't be replaced, or can't be replaced whole.
+fn check_replaceable(out: Path) {
+  // Reading a pipe or a device could wait forever, or use up its bytes.
+  found = io.stat(out) catch e { fail Failure.write_failed("{e.unquoted()}") }
+  if found?.kind != :file { return }
+
   may_replace = is_expendable(out) catch e { fail Failure.write_failed("{e.unquoted()}") }
   if not may_replace {
     fail Failure.bad_input("{out}: it isn't a chart, so it wasn't replaced")
   }
+
+  if is_written_in_place(out) {
+    fail Failure.bad_input("{out}: give the file's own name as the output")
+  }
 }
 
-fn is_expendable(path: Path) -> Bool {
-  // Reading a pipe or a device could wait forever, or use up its bytes.
-  if io.stat(path)?.kind != :file { return true }
-
+fn is_expendable(file: Path) -> Bool {
   var start = List.filled(chart_file.magic.size, u8(0))
-  size = io.open(path).read_at(0, edit start)
+  size = io.open(file).read_at(0, edit start)
   size == 0 or start[..size] == chart_file.magic.bytes
+}
+
+// `io.save` replaces a file whole, unless its name is spelled like this. Then a failure can leave
+// part of the chart, and standard error keeps what it had as well. Where another spelling leads to
+// a descriptor, as a link can, the save is denied.
+fn is_written_in_place(path: Path) -> Bool {
+  spelling = path.display()
+  if not spelling.starts_with("/") or spelling.ends_with("/") { return false }
+
+  names = spelling.split('/').filter(name => name != "" and name != ".")
+  names is ["dev" | "sys", ..] and names is not ["dev", "shm", ..] and not names.has("..")
 }
 
 fn read_routes(path: Path, out: Path) -> List<Route> {

@@ -445,6 +445,27 @@ test "an output that can be written but not read is left alone" with scenarios {
   })
 }
 
+// This machine has no descriptors to name, so test/run.sh and test/outputs.py try those.
+test "a file that would be written in place is refused, whatever the budget" with scenarios {
+  command = "west -r routes -b {each("1", "1K")} -o /sys/out"
+  with_tool(() => {
+    write_file("/sys/out", "fuel")
+    expect run_command(command) == not_a_chart("/sys/out")
+
+    write_file("/sys/out", old_chart)
+    expect run_command(command) == refused(2, "/sys/out: give the file's own name as the output")
+    expect read_file("/sys/out") == old_chart
+  })
+}
+
+test "a file whose name only looks like a device's is replaced" with scenarios {
+  name = each("/dev/shm/out", "//dev/./shm/out", "/devices/out", "dev/out")
+  with_tool(() => {
+    for file in ["/dev/shm/out", "/devices/out", "dev/out"] { write_file(file, old_chart) }
+    expect run_command("west east -r routes -b 1K -o {name}").exit_code == 0
+  })
+}
+
 test "no profile is printed if the file can't be written" with scenarios {
   with_tool(() => {
     expect run_command("west -r routes -b 1K -o gone/out")

@@ -78,7 +78,19 @@ cmp earlier c.cut
 test "$said" = "terrain-cut: /dev/fd/3: $own_name
 exit 2"
 
+# Any other reason to refuse it comes first.
+expect_exit 2 "$PROGRAM" tile -r routes -b 38 -o /dev/fd/3 3>>spare
+expect_text err "/dev/fd/3: it isn't a chart"
+expect_exit 3 "$PROGRAM" tile -r routes -b 38 -o /proc/self/fd/3 3>>c.cut
+expect_exit 3 "$PROGRAM" tile -r routes -b 38 -o /dev/fd/9 9>&-
+expect_text err "/dev/fd/9: no such file or folder"
+expect_exit 3 "$PROGRAM" tile -r routes -b 38 -o /dev/null/
+expect_text err "/dev/null/: it's a folder"
+expect_exit 3 "$PROGRAM" tile -r routes -b 38 -o /dev/null/x
+expect_text err "/dev/null/x: it isn't a folder"
+
 # What isn't a regular file isn't read.
+"$PROGRAM" tile --routes routes --budget 38 --out /dev/stderr 2>&1 >out | cmp - chart
 expect_exit 0 "$PROGRAM" tile --routes routes --budget 38 --out /dev/null
 mkfifo pipe
 mkdir folder
