@@ -100,6 +100,10 @@ fn Site.quarter(self, sources: [Tile], quadrant: Quadrant) -> Site {
   claim result.area == @area.quarter(quadrant)
   claim if @misses_no_tile(sources) { result.misses_no_tile(sources) }
 
+  // So the work on a square depends on the tiles that are there, and not on the rest or their
+  // order.
+  claim every tile in result.tiles(sources) { tile.area.overlaps(result.area) }
+
   area = @area.quarter(quadrant)
   var first_tile = @first_tile, end_tile = @end_tile
   while first_tile < end_tile and not sources[first_tile].area.overlaps(area) { first_tile += 1 }
