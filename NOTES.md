@@ -18,6 +18,7 @@
 12. `--hide-below` never changes the chart, or whether it fits my budget.
 13. With `--hide-below FEET`, every row at FEET or higher is printed.
 14. However I name my output file, it ends up as just the new chart, within my budget, or nothing is saved to it.
+15. The order in which I name my tiles never changes the chart.
 
 ## Other rules
 - Tiles and routes use whole meters east and north on one flat map, such as Alaska Albers. Latitudes and longitudes have to be projected first.

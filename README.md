@@ -81,7 +81,7 @@ Give the file's own name. If `/dev/stderr`, `/dev/fd/3` or the like leads to a r
 
 Write a waypoint's numbers without spaces. If its name has several words, the first can't be only digits, with or without a sign, since `2 100 900 Mine` could mean two places. So write `40 Mile` as `40-Mile`. The names `7` and `Mile 101` are fine, and so is `route 40 Mile`. That leaves `2 100 900`, with the name forgotten, as a waypoint named `900` at (2, 100).
 
-You can name all your tiles without sorting them. The finest one that isn't distant sets the smallest block. A tile is distant if it's beyond every corridor by more than twice the widest spacing of any tile that you name. It's still checked, and lends its heights and holes to the blocks over it, but its own cells don't set their widths unless every tile is distant.
+You can name all your tiles without sorting them, even where they overlap. Their order never changes the chart, and makes little difference to the time. The finest one that isn't distant sets the smallest block. A tile is distant if it's beyond every corridor by more than twice the widest spacing of any tile that you name. It's still checked, and lends its heights and holes to the blocks over it, but its own cells don't set their widths unless every tile is distant.
 
 All the tiles are held in memory. Cutting 640 MB of them down to 8 MB, along 300 waypoints, took 5 seconds and 1 GB. A corridor that's miles wide takes more of both.
 
@@ -134,6 +134,7 @@ Three things that these rules rely on are only tested:
 - In the corridors, a height is at most the printed tolerance above the finest chart's, and the same as it around a strip. Ground there is incomplete, or has no height, just where that chart says so. Random cuts are compared with a model that looks at every block.
 - No level square is split, and `--fit` writes and prints just what the least tolerance that fits would.
 - The finest tile that isn't distant sets the blocks' widths. A fine tile that's far away costs only the splits of a larger root. At full detail, a distant tile's peaks and holes stay out of the corridors.
+- The tiles' order doesn't change the chart. A coarse tile under thousands of fine ones, or a second set of the same ground, takes at most about three times as long.
 - The file's layout is the one in FORMATS.md. A separate reader in Python checks that.
 - However the output is named, it ends up as just the new chart, or nothing is saved to it.
 - A crash leaves the old file or the new one, and so does a power cut if the disk has a journal.

@@ -48,7 +48,7 @@ fn Relief.is_level(self, tolerance: Tolerance) -> Bool {
 
 // Whether the finest chart's blocks in one of its squares are level.
 pub fn is_level(site: Site, sources: [Tile], detail: Int, tolerance: Tolerance) -> Bool {
-  highest = survey.ground_in(site.tiles(sources), site.area)
+  highest = site.ground(sources)
 
   // Starting from the lowest block that's allowed lets the search skip all the ground above that.
   top = highest.top.map(feet => Feet(max(feet - tolerance, heights.lowest_feet)))
@@ -62,7 +62,7 @@ pub fn is_level(site: Site, sources: [Tile], detail: Int, tolerance: Tolerance) 
 pub fn Relief.add_blocks(edit self, site: Site, sources: [Tile], detail: Int, most: Tolerance) {
   if self != no_blocks and not @is_level(most) { return }
 
-  self = @merged(Relief(survey.ground_in(site.tiles(sources), site.area)))
+  self = @merged(Relief(site.ground(sources)))
   @search(site, @floor_of(site, sources), sources, detail, most)
 }
 
@@ -79,7 +79,7 @@ fn Relief.search(
   if @is_settled(floor, most) { return }
 
   if not site.is_split_in_finest(sources, detail) {
-    @lowest = @lowest.shared_with(survey.ground_in(site.tiles(sources), site.area))
+    @lowest = @lowest.shared_with(site.ground(sources))
     return
   }
 
@@ -100,8 +100,8 @@ fn Relief.is_settled(self, floor: Ground, most: Tolerance) -> Bool {
 // No block in the square is lower than this, or better measured. `highest` has to take it in.
 fn Relief.floor_of(self, site: Site, sources: [Tile]) -> Ground {
   var floor = Ground {}, lowest_cell = @highest
-  for tile in site.tiles(sources) {
-    if not tile.area.overlaps(site.area) { continue }
+  for i in site.nearby.value {
+    tile = sources[i]
     lowest = tile.lowest_in(site.area)
     lowest_cell = lowest_cell.shared_with(lowest)
     if tile.area.encloses(site.area) { floor = floor.merged(lowest) }
@@ -118,15 +118,14 @@ fn Relief.is_under_a_tile(self, site: Site, floor: Ground, sources: [Tile], deta
   feet = @lowest.top else return false
 
   // No block is narrower than this.
-  nearby = site.tiles(sources)
   var width = site.area.width()
-  for tile in nearby {
-    if not tile.area.overlaps(site.area) { continue }
-    while width > max(tile.spacing, detail) { width /= 2 }
+  for i in site.nearby.value {
+    while width > max(sources[i].spacing, detail) { width /= 2 }
   }
 
   // A cell that's twice that wide has a part to itself, so a look at the parts would only be slow.
-  nearby.any(tile => {
+  site.nearby.any(i => {
+    tile = sources[i]
     tile.area.encloses(site.area)
       and tile.spacing < 2 * width
       and tile.reaches_in_each(site.area, width, feet)

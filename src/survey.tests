@@ -3,6 +3,12 @@ import ./fixtures { Sketch, model_ground, random_sketches }
 
 fn strip(west: i32, east: i32) -> Area { Area { west, south: 0, east, north: 10 } }
 
+fn ground_in(sources: [Tile], area: Area) -> Ground { Site(sources, area).ground(sources) }
+
+fn has_finer_detail(sources: [Tile], square: Area) -> Bool {
+  Site(sources, square).has_finer_detail(sources)
+}
+
 test "one meter of a cell counts, but touching its edge doesn't" {
   sources = [Sketch { rows: [[1, 900, tiles.hole]] }.tile()]
   expect ground_in(sources, strip(0, 10)) == Ground { top: 1 }
