@@ -1,5 +1,6 @@
 // The proofs would accept a file that called everything high and incomplete. These tests show that
 // it's exact, and that the detail is where it should be.
+import random
 import sim
 import ./areas { Area }
 import ./finest { blocks_in, finest_chart, gentle_sketches, model_is_level }
@@ -335,4 +336,19 @@ test "a fit is the cut with the least tolerance that fits, or is refused as the 
     expect fitted.file == cut(sources, Request { ..request, budget, tolerance: feet }).file
     expect feet == 0 or least_budget(sources, Request { ..request, tolerance: feet - 1 }) > budget
   }
+}
+
+test "with a tolerance or a fit too, neither the tiles' order nor a repeat changes the chart" (
+  seed: u64,
+  spare: u8,
+) {
+  sources = any_sources(seed) + any_sources(seed +% 1)
+  var request = tolerant_request()
+  request.tolerance = sim.one_of([request.tolerance, none])
+  request.should_fit = Sim.below(2) == 1
+  request.budget = least_budget(sources, request) + spare
+
+  var rng = random.new(seed), shuffled = sources + sources.filter(_ => Sim.below(3) == 1)
+  rng.shuffle(edit shuffled)
+  expect cut(shuffled, request).file == cut(sources, request).file
 }
