@@ -897,3 +897,99 @@ test "--hide-below strikes out just the low, complete rows, and changes no chart
     }
   })
 }
+
+// ## Rows of no length
+
+// Cuts one leg along the terraces' southern row, and returns its table and its last line.
+fn southern_leg(from: Int, to: Int, options: Str, tile: Str = "valley.tile") -> Text {
+  write_file("routes", "route Pass\n{from} 256 Lake\n{to} 256 Mine\n")
+  reply = run_command("{tile} --routes routes --budget 1000 --out out.cut {options}")
+  expect reply.exit_code == 0
+  reply.stdout.cut_text("Pass, leg 1: Lake to Mine\n").1 else panic("the leg has a title")
+}
+
+test "a leg that's a meter over a mile has one row" with scenarios {
+  shown = """
+    from nm  to nm  top ft
+       0.00   1.00   1,150  ########################################
+    Highest: 1,150 ft.
+
+    """
+  on_the_terraces(() => { expect southern_leg(100, 1953, "--corridor 0") == shown })
+}
+
+test "a leg that's a whole number of steps has that many rows" with scenarios {
+  shown = """
+    from nm  to nm  top ft
+       0.84   0.91   1,308  ########################################
+       0.91   0.98   1,308  ########################################
+       0.98   1.05   1,308  ########################################
+       1.05   1.12   1,308  ########################################
+       1.12   1.19   1,308  ########################################
+       1.19   1.26   1,308  ########################################
+       1.26   1.33   1,308  ########################################
+       1.33   1.40   1,308  ########################################
+       1.40   1.47   1,308  ########################################
+       1.47   1.54   1,308  ########################################
+       1.54   1.61   1,308  ########################################
+       1.61   1.68   1,308  ########################################
+       1.68   1.75   1,308  ########################################
+    Highest: 1,308 ft.
+
+    """
+  on_the_terraces(() => {
+    write_file("wide.tile", Sketch { spacing: 2048, rows: [[1030, 1308]] }.file())
+    expect southern_leg(256, 3497, "--corridor 0.1 --step 0.07 --hide-below 1300", "wide.tile")
+      == shown
+
+    // This one is exactly 8.5 nm.
+    lines = southern_leg(1000, 16_742, "--step 0.1").lines()
+    expect lines.size == 1 + 85 + 1 and lines[85].starts_with("   8.40   8.50")
+  })
+}
+
+test "a joined row has the higher ground, and a last row that shows a length stays" with scenarios {
+  joined = """
+    from nm  to nm  top ft
+       0.00   0.25   1,040  ######################################
+       0.25   0.50   1,100  ########################################
+    Highest: 1,100 ft.
+
+    """
+  apart = """
+    from nm  to nm  top ft
+       0.00   0.25   1,040  ######################################
+       0.25   0.50   1,040  ######################################
+       0.50   0.51   1,100  ########################################
+    Highest: 1,100 ft.
+
+    """
+  on_the_terraces(() => {
+    expect southern_leg(94, 1029, "--corridor 0 --step 0.25") == joined
+    expect southern_leg(94, 1030, "--corridor 0 --step 0.25") == apart
+  })
+}
+
+test "a row that's joined to an incomplete one is incomplete, so it isn't hidden" with scenarios {
+  shown = """
+    from nm  to nm  top ft
+       0.25   0.50   1,150  ######################################## INCOMPLETE
+    Highest measured: 1,150 ft. INCOMPLETE: unmeasured ground may be higher.
+
+    """
+  on_the_terraces(() => {
+    expect southern_leg(1118, 2053, "--corridor 0 --step 0.25 --hide-below 2000") == shown
+  })
+}
+
+test "a leg's only row stays, however short" with scenarios {
+  shown = """
+    from nm  to nm  top ft
+       0.00   0.00   1,030  ########################################
+    Highest: 1,030 ft.
+
+    """
+  on_the_terraces(() => {
+    for to in [256, 261] { expect southern_leg(256, to, "--corridor 0.1") == shown }
+  })
+}
