@@ -1,14 +1,15 @@
 // These tests run the real main on a simulated machine.
 import file_details
+import random
 import server/scenarios {
   CommandResult, check_all_or_nothing, check_concurrent, main_host, read_file, read_file_bytes,
   run_command, write_file,
 }
 import sim
 import ./fixtures { Sketch, read_blocks }
-import ./flights { model_corridor, model_length, random_region }
+import ./flights { Region, model_corridor, model_length, random_region }
 import ./heights { Ground }
-import ./tracks { Track }
+import ./tracks { Point, Track }
 
 // Two tiles side by side, with cells of one nautical mile and of two.
 const west = Sketch { spacing: 1852, unit: :meters, rows: [[100, 381], [2000, tiles.hole]] }
@@ -991,5 +992,46 @@ test "a leg's only row stays, however short" with scenarios {
     """
   on_the_terraces(() => {
     for to in [256, 261] { expect southern_leg(256, to, "--corridor 0.1") == shown }
+  })
+}
+
+// A slow model of where a leg's rows begin and end, in hundredths of a nautical mile. The last is
+// the leg's length as it's shown.
+fn model_marks(meters: Int, step: Int) -> List<Int> {
+  end = (meters * 100 + 926) / 1852
+  List.filled_by(max(end.ceil_div(step), 1), row => row * step) + [end]
+}
+
+test "a leg's rows all show a length, unless it has only one, and have just their own ground" (
+  seed: u64,
+) with scenarios {
+  var rng = random.new(seed)
+  samples =
+    List.filled_by(40, _ => if rng.below(12) == 0 { tiles.hole } else { i16(rng.below(900)) })
+  strip = Sketch { spacing: 5, rows: [samples] }
+  patches = Region { sketches: [strip], x: 0, y: 0, scale: 1 }.patches()
+
+  with_tool(() => {
+    write_file("strip", strip.file())
+    for _ in 0..4 {
+      (from, meters, step) = (rng.below(20), rng.below(200), 1 + rng.below(3))
+      write_file("routes", "route R\n{from} 2 A\n{from + meters} 2 B\n")
+      lines =
+        run_command("strip -r routes -b 1M -o out --corridor 0 --step 0.0{step}").stdout.lines()
+      rows = lines[5..lines.size - 1]
+      marks = model_marks(meters, step)
+      expect rows.size == marks.size - 1
+
+      leg = Track { from: Point(from, 2), to: Point(from + meters, 2) }
+      for i, row in rows {
+        [start, end, rest] = row.words_n(3) else panic("a row has at least three columns")
+        expect start == "0.{marks[i].zero_pad(2)}" and end == "0.{marks[i + 1].zero_pad(2)}"
+        expect start != end or rows.size == 1
+
+        true_end = if i == rows.size - 1 { F64(meters) } else { F64(marks[i + 1]) * 18.52 }
+        expect ground_shown(rest)
+          == model_corridor(patches, leg, F64(marks[i]) * 18.52, true_end, 0.0)
+      }
+    }
   })
 }
