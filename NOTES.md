@@ -8,7 +8,7 @@
 2. A block with unmeasured ground in it is marked incomplete, whether that's a hole in a tile or ground that no tile covers.
 3. The file fits my budget, or nothing is written and the file that I had is left alone.
 4. Along my routes I get the detail that the tiles have, unless I ask for less.
-5. A profile never shows a stretch as lower, or better measured, than the ground in its corridor. That goes for a stretch that it says is below some height by leaving it out.
+5. A profile never shows a stretch as lower, or better measured, than the ground in its corridor, right to the leg's end. That goes for a stretch that it says is below some height by leaving it out.
 6. A damaged tile is refused, and never read as lower ground.
 7. A file of mine that has something in it, and isn't a chart, is never replaced.
 8. No stored height is below any tile that I gave, and no hole is hidden, however distant the tile.
@@ -45,6 +45,6 @@
 - Ground that only touches the edge of a corridor, or is within a millimeter of that, counts as inside it.
 - A route's bars share one scale, from sea level to its highest point, whichever rows are hidden. An incomplete row is filled to the full width with `?`.
 - `--hide-below` leaves out just the rows that are complete and lower than FEET, in the chart that's written. So 0 hides ground that's below sea level.
-- Rows that remain aren't joined, and no gap is marked. Columns are as wide as their headings and printed rows need. A leg with no rows left has no headings, but keeps its title and its last line, which is about the whole leg.
+- `--hide-below` joins no rows, and no gap is marked. Columns are as wide as their headings and printed rows need. A leg with no rows left has no headings, but keeps its title and its last line, which is about the whole leg.
 - With `--hide-below`, the last of the opening lines gives its height, even if no row was left out.
 - Profiles are printed only after the file has been written.

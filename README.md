@@ -20,6 +20,8 @@ Each row of a profile has the highest block in the corridor around that part of 
        5.00   5.51   1,996  #####################??????????????????? INCOMPLETE
     Highest measured: 3,925 ft. INCOMPLETE: unmeasured ground may be higher.
 
+If a leg's last row would show the same distance under both headings, it's joined to the row before, which then runs to the leg's true end and has the ground of both. That's done before `--hide-below` leaves any out. A leg's only row stays, even from `0.00` to `0.00`.
+
 | Option | Meaning | Default |
 |-|-|-|
 | `--budget BYTES` | The most that the file may take. `64K` is 64,000, and `64KiB` is 65,536 | |
@@ -111,7 +113,7 @@ All of that holds at any tolerance, so none can lower the ground, hide a hole or
 
 **The profiles.**
 
-- A leg's rows cover it from start to end with no gap, counting any that are hidden.
+- A leg's rows cover it from its start to its true end with no gap, counting any that are hidden.
 - A row's height is never below any tile's height in its corridor. It says `INCOMPLETE` if a tile has a hole there, or if no tile covers some of it.
 - A bar is never too short for its row's height, and no height is off the end of its scale.
 - `--hide-below` leaves out just the rows that are complete and lower than its height. Every other row is kept, in order. Without it, all are kept.
@@ -120,7 +122,7 @@ All of that holds at any tolerance, so none can lower the ground, hide a hole or
 Three things that these rules rely on are only tested:
 
 - Which ground is in a row's corridor. The proofs wouldn't notice a corridor that was too narrow or out of place.
-- The distances that a row shows under `from nm` and `to nm`.
+- The distances that a row shows under `from nm` and `to nm`, and that they differ unless it's the leg's only row.
 - The printing: that each leg's rows and last line reach the screen, under that leg's title.
 
 ## What's only tested

@@ -5,11 +5,12 @@ import settings
 import system
 import ./chart_file
 import ./cutter { Cut }
+import ./distances { NauticalMiles, to_meters }
 import ./handheld
 import ./levels { Tolerance }
 import ./planner { Request }
 import ./profiles
-import ./report { Cutoff, NauticalMiles, to_meters }
+import ./report { Cutoff }
 import ./routes { Route }
 import ./tile_format
 import ./tiles { Tile }

@@ -1,5 +1,6 @@
 // The height profile of a leg. It's drawn from the chart, so it shows what the handheld will.
 import ./charts { Chart }
+import ./distances { miles }
 import ./handheld
 import ./heights { Ground }
 import ./routes { Route }
@@ -58,7 +59,34 @@ pub fn of_route(chart: Chart, route: Route, reach: F64, step: F64) -> List<List<
     }
   }
 
-  route.legs().map(leg => profile(chart, leg.track(), reach, step))
+  claim every stretches in result { not ends_with_no_length(stretches) }
+
+  route.legs().map(leg => joined_profile(chart, leg.track(), reach, step))
+}
+
+// Whether the last of several stretches would show the same distance at both ends.
+fn ends_with_no_length(stretches: [Stretch]) -> Bool {
+  stretches is [.., _, last] and miles(last.start) == miles(last.end)
+}
+
+// Like `profile`, but a last stretch that would show no length is part of the one before.
+fn joined_profile(chart: Chart, track: Track, reach: F64, step: F64) -> List<Stretch> {
+  claim not ends_with_no_length(result)
+  claim every sources: List<Tile> {
+    if chart.is_safe_for(sources) and chart.encloses(sources) {
+      is_safe(result, sources, track, reach)
+    }
+  }
+
+  var stretches = profile(chart, track, reach, step)
+  while ends_with_no_length(stretches) {
+    end = (stretches.pop() else never).end
+    start = (stretches.pop() else never).start
+    part = track.between(start, end)
+    stretches.push(Stretch { start, end, ground: ground_near(chart, part, reach) })
+  }
+
+  stretches
 }
 
 // Divides the track into stretches of `step` meters, of which the last may be shorter.

@@ -1,21 +1,15 @@
 // Lays out profiles for the pilot, in feet and nautical miles.
 import printf
 import unicode
+import ./distances { miles }
 import ./heights { Ground }
 import ./profiles { Stretch }
 import ./routes { Route }
 
-const meters_per_nautical_mile = 1852.0
 const bar_width = 40
-
-pub type NauticalMiles = Decimal(2)
 
 // A height in feet, below which the pilot doesn't want to read about the ground.
 pub type Cutoff = Int where 0 <= it <= 30_000
-
-pub fn to_meters(distance: NauticalMiles) -> F64 {
-  F64(distance.units) * meters_per_nautical_mile / 100.0
-}
 
 // Takes a profile for each leg. Their bars share one scale, so that the legs can be compared.
 pub fn describe_route(
@@ -153,8 +147,6 @@ fn row(stretch: Stretch, full_bar_feet: Int) -> List<Text> {
   top = if stretch.ground.top is some(feet) { Int(feet).with_commas() } else { "unknown" }
   [miles(stretch.start), miles(stretch.end), top, bar(stretch.ground, full_bar_feet)]
 }
-
-fn miles(meters: F64) -> Text { (meters / meters_per_nautical_mile).to_fixed(2) }
 
 // Bars start at sea level. An incomplete one is drawn to the full width, so that a hole in the data
 // can't look like a pass.

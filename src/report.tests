@@ -90,5 +90,3 @@ test "a row below sea level is lower than 0, and once it's left out it widens no
 
     """
 }
-
-expect to_meters(0.5) == 926.0
