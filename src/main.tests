@@ -688,6 +688,38 @@ test "a second --fit is refused, but a tile may have that name" with scenarios {
   })
 }
 
+// ## The same chart
+
+const terraces_in_full = """
+  Wrote 68 of 1,000 bytes. Blocks: 16 (0 incomplete).
+  Each row has the highest ground within 0.10 nm of that part of the leg.
+
+  Pass, leg 1: Lake to Mine
+  from nm  to nm  top ft
+     0.00   0.25   1,040  #####################################
+     0.25   0.50   1,100  #######################################
+     0.50   0.75   1,150  ########################################
+     0.75   0.83   1,150  ########################################
+  Highest: 1,150 ft.
+
+  """
+
+test "a low tile underneath, or a tile that's named twice, changes nothing" with scenarios {
+  on_the_terraces(() => {
+    write_file("under.tile", Sketch { spacing: 2048, rows: [[114]] }.file())
+    expect cut_terraces("--budget 1000", "under.tile valley.tile valley.tile")
+      == CommandResult { stdout: terraces_in_full }
+  })
+}
+
+test "the new chart replaces a damaged one" with scenarios {
+  on_the_terraces(() => {
+    write_file("out.cut", "CUT1\0\0")
+    expect cut_terraces("--budget 1000") == CommandResult { stdout: terraces_in_full }
+    expect read_file_bytes("out.cut")?.size == 68 and saved_block(100, 100) == (512, 1030)
+  })
+}
+
 // ## Hiding low rows
 
 // Checks the exit code and the chart against those without --hide-below, and returns what's
