@@ -1,7 +1,7 @@
 # Notes
 
 ## Open questions
-- Is it right that `--hide-below` never hides an `INCOMPLETE` row? The ticket leaves out the rows that are lower than FEET, and doesn't mention these. But their unmeasured ground may be higher, so "Stretches that aren't listed are below 3,000 ft" could be false of them, against rule 5. So they're printed, however low their measured ground is, and so are rows whose height is `unknown`.
+None.
 
 ## Rules that must always hold
 1. No stored height is below any source height that it covers, even after rounding or changing units, and even where tiles overlap.
@@ -10,7 +10,7 @@
 4. Along my routes I get the detail that the tiles have, unless I ask for less.
 5. A profile never shows a stretch as lower, or better measured, than the ground in its corridor, right to the leg's end. That goes for a stretch that it says is below some height by leaving it out.
 6. A damaged tile is refused, and never read as lower ground.
-7. A file of mine that has something in it, and isn't a chart, is never replaced.
+7. A file of mine that has something in it, and isn't a chart, is never replaced. Any file that begins with `CUT1` counts as a chart, so that a damaged one gets replaced.
 8. No stored height is below any tile that I gave, and no hole is hidden, however distant the tile.
 9. Anywhere in my corridors, the stored height is at most the printed tolerance above the finest chart's. Within the corridor's reach of a strip, it's the same as the finest chart's.
 10. Anywhere in my corridors, ground is marked incomplete, or has no height, just where the finest chart says so.
@@ -19,6 +19,7 @@
 13. With `--hide-below FEET`, every row at FEET or higher is printed.
 14. However I name my output file, it ends up as just the new chart, within my budget, or nothing is saved to it.
 15. The order in which I name my tiles never changes the chart.
+16. `--hide-below` never hides an `INCOMPLETE` or `unknown` row.
 
 ## Other rules
 - Tiles and routes use whole meters east and north on one flat map, such as Alaska Albers. Latitudes and longitudes have to be projected first.

@@ -81,13 +81,15 @@ If `--out` names a regular file, or a link to one, it's replaced only if it's em
 
 Give the file's own name. If `/dev/stderr`, `/dev/fd/3` or the like leads to a regular file, the command saves nothing and exits with 2, since it couldn't replace that file whole. `/dev/null` is fine, and so is standard error if it's a pipe or a terminal. If you send standard error to a chart, any message still goes there, and damages it.
 
-Write a waypoint's numbers without spaces. If its name has several words, the first can't be only digits, with or without a sign, since `2 100 900 Mine` could mean two places. So write `40 Mile` as `40-Mile`. The names `7` and `Mile 101` are fine, and so is `route 40 Mile`. That leaves `2 100 900`, with the name forgotten, as a waypoint named `900` at (2, 100).
+Write a waypoint's numbers without spaces. If its name has several words, the first can't be only digits, with or without a sign, since `2 100 900 Mine` could mean two places. So write `40 Mile` as `40-Mile`. The names `7` and `Mile 101` are fine, and so is `route 40 Mile`. That leaves `2 100 900`, with the name forgotten, as a waypoint named `900` at (2, 100). Nor is a number noticed if something is stuck to its end, so `9000 11 000, Forks` is at (9000, 11).
 
-You can name all your tiles without sorting them, even where they overlap. Their order never changes the chart, and makes little difference to the time. The finest one that isn't distant sets the smallest block. A tile is distant if it's beyond every corridor by more than twice the widest spacing of any tile that you name. It's still checked, and lends its heights and holes to the blocks over it, but its own cells don't set their widths unless every tile is distant.
+The word `strip` counts only at the start of a line. In `2000 9700 strip Lake`, it's just part of the name. A file of routes needs its final newline before another is joined to it, or the next `route` line becomes part of the last waypoint's name, and the two routes become one.
 
-All the tiles are held in memory. Cutting 640 MB of them down to 8 MB, along 300 waypoints, took 5 seconds and 1 GB. A corridor that's miles wide takes more of both.
+You can name all your tiles without sorting them, even where they overlap. Their order never changes the chart, and makes little difference to the time. The finest tile that isn't distant sets the smallest block. A tile is distant if it's beyond every corridor by more than twice the widest spacing of any tile that you name. It's still checked, and lends its heights and holes to the blocks over it, but its own cells don't set their widths unless every tile is distant.
 
-Write the file to your computer's own disk, and then copy it to the device. On a FAT or exFAT card, a power cut during the save can lose both the old file and the new.
+All the tiles are held in memory. Cutting 640 MB of them down to 8 MB, along 300 waypoints, took 5 seconds and 1 GB. A corridor that's miles wide takes more of both. Hundreds of routes can take minutes, and so can thousands of legs or a short `--step` in a wide corridor.
+
+Write the file to your computer's own disk, and then copy it to the device. On a FAT or exFAT card, a power cut during the save can lose both the old file and the new. A disk error at the very end of a save exits with 3, and prints no profiles, though the new chart is in place.
 
 ## What's proved
 
@@ -136,7 +138,7 @@ Three things that these rules rely on are only tested:
 - In the corridors, a height is at most the printed tolerance above the finest chart's, and the same as it around a strip. Ground there is incomplete, or has no height, just where that chart says so. Random cuts are compared with a model that looks at every block.
 - No level square is split, and `--fit` writes and prints just what the least tolerance that fits would.
 - The finest tile that isn't distant sets the blocks' widths. A fine tile that's far away costs only the splits of a larger root. At full detail, a distant tile's peaks and holes stay out of the corridors.
-- The tiles' order doesn't change the chart. A coarse tile under thousands of fine ones, or a second set of the same ground, takes at most about three times as long.
+- The tiles' order doesn't change the chart. A coarse tile under thousands of fine ones takes at most about three times as long as they do alone, and two sets of the same ground as they do sorted by place.
 - The file's layout is the one in FORMATS.md. A separate reader in Python checks that.
 - However the output is named, it ends up as just the new chart, or nothing is saved to it.
 - A crash leaves the old file or the new one, and so does a power cut if the disk has a journal.
