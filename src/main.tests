@@ -6,33 +6,14 @@ import server/scenarios {
   run_command, write_file,
 }
 import sim
-import ./fixtures { Sketch, read_blocks }
+import ./fixtures { Sketch }
 import ./flights { Region, model_corridor, model_length, random_region }
 import ./heights { Ground }
+import ./scenes {
+  cut_terraces, ground_shown, in_the_valley, old_chart, on_the_terraces, refused, saved_block,
+  terraces, valley, west, with_tool,
+}
 import ./tracks { Point, Track }
-
-// Two tiles side by side, with cells of one nautical mile and of two.
-const west = Sketch { spacing: 1852, unit: :meters, rows: [[100, 381], [2000, tiles.hole]] }
-const east = Sketch { west: 3704, spacing: 3704, rows: [[2500]] }
-
-const old_chart = "CUT1, from an earlier run"
-
-fn with_tool(scene: fn()) {
-  scenarios.run(
-    main,
-    autostart: false,
-    files: [("routes", "route Pass\n900 900 Lake\n4604 900 Mine\n"), ("out", old_chart)],
-    () => {
-      write_file("west", west.file())
-      write_file("east", east.file())
-      scene()
-    },
-  )
-}
-
-fn refused(exit_code: u8, message: Str) -> CommandResult {
-  CommandResult { exit_code, stderr: "terrain-cut: {message}\n" }
-}
 
 test "it writes the file and prints a profile" with scenarios {
   stdout = """
@@ -115,12 +96,6 @@ test "each route gets its detail, and a profile with its own legs and scale" wit
     expect run_command("{command} -b 94") == CommandResult { stdout }
     expect run_command("{command} -b 93").stderr.contains("these routes need 94 bytes")
   })
-}
-
-// What the pilot takes from a row's height and bar, or from a leg's last line.
-fn ground_shown(text: Str) -> Ground {
-  numbers = text.words().filter_map(word => word.replace(",", "").to_int())
-  Ground { top: numbers.first().map(feet => i16(feet)), is_incomplete: text.contains("INCOMPLETE") }
 }
 
 test "no printed row or last line is lower, or better measured, than the tiles" (seed: u64)
@@ -369,28 +344,6 @@ test "the output never replaces an input" with scenarios {
   })
 }
 
-// 4 by 4 cells of 600 m. The route below runs along the second row.
-const valley = Sketch {
-  spacing: 600,
-  rows: [
-    [2100, 2400, 2600, 2900],
-    [1100, 1300, 1600, 1800],
-    [2100, 2400, 2600, 2900],
-    [3100, 3150, 3600, 3912],
-  ],
-}
-
-const far = Sketch { west: 20_000, south: 20_000, spacing: 1, rows: [[9020]] }
-
-fn in_the_valley(scene: fn()) {
-  with_tool(() => {
-    write_file("valley.tile", valley.file())
-    write_file("far.tile", far.file())
-    write_file("routes", "route Pass\n300 900 Lake\n2100 900 Mine\n")
-    scene()
-  })
-}
-
 fn not_a_chart(name: Str) -> CommandResult {
   refused(2, "{name}: it isn't a chart, so it wasn't replaced")
 }
@@ -496,30 +449,6 @@ test "two runs at once act as if one ran after the other" with scenarios {
 
 // ## Tolerances
 
-// 4 by 4 cells of 512 m. Its quarters' heights differ by 30, 300, 50 and 840 ft, and the route runs
-// through the first two.
-const terraces = Sketch {
-  spacing: 512,
-  rows: [
-    [1030, 1040, 1100, 1150],
-    [1050, 1060, 1300, 1400],
-    [1100, 1110, 1800, 2100],
-    [1120, 1150, 2400, 2644],
-  ],
-}
-
-fn on_the_terraces(scene: fn()) {
-  with_tool(() => {
-    write_file("valley.tile", terraces.file())
-    write_file("routes", "route Pass\n256 256 Lake\n1792 256 Mine\n")
-    scene()
-  })
-}
-
-fn cut_terraces(options: Str, tile: Str = "valley.tile") -> CommandResult {
-  run_command("{tile} --routes routes --corridor 0.1 --step 0.25 --out out.cut {options}")
-}
-
 fn terraces_profile(summary: Str, tolerance: Str, rows: Str) -> CommandResult {
   stdout = """
     {summary}
@@ -532,15 +461,6 @@ fn terraces_profile(summary: Str, tolerance: Str, rows: Str) -> CommandResult {
 
     """
   CommandResult { stdout }
-}
-
-// Returns the width and the height of the saved chart's block at this point.
-fn saved_block(x: Int, y: Int) -> (Int, Int?) {
-  file = read_file_bytes("out.cut") else panic("a chart was saved")
-  (square, ground) = read_blocks(file)
-      .first_where(((area, _)) => { area.west <= x < area.east and area.south <= y < area.north })
-    else panic("the chart has that point")
-  (square.width(), ground.top.map(feet => Int(feet)))
 }
 
 const west_merged = """
@@ -672,7 +592,7 @@ test "a fit goes by the stored feet of the higher tile" with scenarios {
   knoll = Sketch { west: 1024, spacing: 1024, unit: :meters, rows: [[341]] }
   on_the_terraces(() => {
     write_file("knoll.tile", knoll.file())
-    expect cut_terraces("--budget 44 --fit", "valley.tile knoll.tile")
+    expect cut_terraces("--budget 44 --fit", "terraces.tile knoll.tile")
       == terraces_profile("Wrote 44 of 44 bytes. Blocks: 4 (0 incomplete).", "281", both_merged)
   })
 }
@@ -707,7 +627,7 @@ const terraces_in_full = """
 test "a low tile underneath, or a tile that's named twice, changes nothing" with scenarios {
   on_the_terraces(() => {
     write_file("under.tile", Sketch { spacing: 2048, rows: [[114]] }.file())
-    expect cut_terraces("--budget 1000", "under.tile valley.tile valley.tile")
+    expect cut_terraces("--budget 1000", "under.tile terraces.tile terraces.tile")
       == CommandResult { stdout: terraces_in_full }
   })
 }
@@ -724,7 +644,7 @@ test "the new chart replaces a damaged one" with scenarios {
 
 // Checks the exit code and the chart against those without --hide-below, and returns what's
 // printed.
-fn cut_hiding(feet: Int, options: Str = "--budget 1000", tile: Str = "valley.tile") -> Text {
+fn cut_hiding(feet: Int, options: Str = "--budget 1000", tile: Str = "terraces.tile") -> Text {
   expect cut_terraces(options, tile).exit_code == 0
   chart = read_file_bytes("out.cut")
   write_file("out.cut", old_chart)
@@ -934,7 +854,7 @@ test "--hide-below strikes out just the low, complete rows, and changes no chart
 // ## Rows of no length
 
 // Cuts one leg along the terraces' southern row, and returns its table and its last line.
-fn southern_leg(from: Int, to: Int, options: Str, tile: Str = "valley.tile") -> Text {
+fn southern_leg(from: Int, to: Int, options: Str, tile: Str = "terraces.tile") -> Text {
   write_file("routes", "route Pass\n{from} 256 Lake\n{to} 256 Mine\n")
   reply = run_command("{tile} --routes routes --budget 1000 --out out.cut {options}")
   expect reply.exit_code == 0

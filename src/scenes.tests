@@ -1,0 +1,95 @@
+// What the tests of the whole command share: some ground on a simulated machine that runs the real
+// main, and ways to read what it prints and saves.
+import server/scenarios { CommandResult, read_file_bytes, run_command, write_file }
+import ./fixtures { Sketch, read_blocks }
+import ./heights { Ground }
+import ./main
+import ./tiles
+
+// ## The ground
+
+pub const old_chart = "CUT1, from an earlier run"
+
+// Two tiles side by side, with cells of one nautical mile and of two.
+pub const west = Sketch { spacing: 1852, unit: :meters, rows: [[100, 381], [2000, tiles.hole]] }
+const east = Sketch { west: 3704, spacing: 3704, rows: [[2500]] }
+
+pub fn with_tool(scene: fn()) {
+  scenarios.run(
+    main.main,
+    autostart: false,
+    files: [("routes", "route Pass\n900 900 Lake\n4604 900 Mine\n"), ("out", old_chart)],
+    () => {
+      write_file("west", west.file())
+      write_file("east", east.file())
+      scene()
+    },
+  )
+}
+
+// 4 by 4 cells of 600 m. The route runs along the second row.
+pub const valley = Sketch {
+  spacing: 600,
+  rows: [
+    [2100, 2400, 2600, 2900],
+    [1100, 1300, 1600, 1800],
+    [2100, 2400, 2600, 2900],
+    [3100, 3150, 3600, 3912],
+  ],
+}
+
+const far = Sketch { west: 20_000, south: 20_000, spacing: 1, rows: [[9020]] }
+
+pub fn in_the_valley(scene: fn()) {
+  with_tool(() => {
+    write_file("valley.tile", valley.file())
+    write_file("far.tile", far.file())
+    write_file("routes", "route Pass\n300 900 Lake\n2100 900 Mine\n")
+    scene()
+  })
+}
+
+// 4 by 4 cells of 512 m. Its quarters' heights differ by 30, 300, 50 and 840 ft, and the route runs
+// through the first two.
+pub const terraces = Sketch {
+  spacing: 512,
+  rows: [
+    [1030, 1040, 1100, 1150],
+    [1050, 1060, 1300, 1400],
+    [1100, 1110, 1800, 2100],
+    [1120, 1150, 2400, 2644],
+  ],
+}
+
+pub fn on_the_terraces(scene: fn()) {
+  with_tool(() => {
+    write_file("terraces.tile", terraces.file())
+    write_file("routes", "route Pass\n256 256 Lake\n1792 256 Mine\n")
+    scene()
+  })
+}
+
+pub fn cut_terraces(options: Str, tile: Str = "terraces.tile") -> CommandResult {
+  run_command("{tile} --routes routes --corridor 0.1 --step 0.25 --out out.cut {options}")
+}
+
+// ## What it prints and saves
+
+pub fn refused(exit_code: u8, message: Str) -> CommandResult {
+  CommandResult { exit_code, stderr: "terrain-cut: {message}\n" }
+}
+
+// What the pilot takes from a row's height and bar, or from a leg's last line.
+pub fn ground_shown(text: Str) -> Ground {
+  numbers = text.words().filter_map(word => word.replace(",", "").to_int())
+  Ground { top: numbers.first().map(feet => i16(feet)), is_incomplete: text.contains("INCOMPLETE") }
+}
+
+// Returns the width and the height of the saved chart's block at this point.
+pub fn saved_block(x: Int, y: Int) -> (Int, Int?) {
+  file = read_file_bytes("out.cut") else panic("a chart was saved")
+  (square, ground) = read_blocks(file)
+      .first_where(((area, _)) => { area.west <= x < area.east and area.south <= y < area.north })
+    else panic("the chart has that point")
+  (square.width(), ground.top.map(feet => Int(feet)))
+}
