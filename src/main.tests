@@ -10,8 +10,9 @@ import ./fixtures { Sketch }
 import ./flights { Region, model_corridor, model_length, random_region }
 import ./heights { Ground }
 import ./scenes {
-  cut_terraces, ground_shown, in_the_valley, old_chart, on_the_terraces, refused, saved_block,
-  terraces, valley, west, with_tool,
+  both_merged, cut_terraces, ground_shown, in_the_valley, none_merged, old_chart, on_the_terraces,
+  over_budget, printout, refused, saved_block, terraces, valley, west, west_merged, with_tool,
+  wrote_every_cell,
 }
 import ./tracks { Point, Track }
 
@@ -151,38 +152,25 @@ test "no printed row or last line is lower, or better measured, than the tiles" 
 
 test "one byte too few is refused, and leaves the old file alone" with scenarios {
   with_tool(() => {
-    expect run_command("west east -r routes -b 49 -o out") == refused(
-      1,
-      "nothing was written: these routes need 50 bytes, and the budget is 49. "
-        + "Raise --budget, narrow --corridor or allow larger blocks with --detail. "
-        + "Or use --fit to find the least tolerance that fits.",
-    )
+    expect run_command("west east -r routes -b 49 -o out") == over_budget(50, 49)
     expect read_file("out") == old_chart
     expect run_command("west east -r routes -b 50 -o out").exit_code == 0
   })
 }
 
-fn valley_profile(summary: Str, corridor: Str) -> CommandResult {
-  stdout = """
-    {summary}
-    Each row has the highest ground within {corridor} nm of that part of the leg.
-
-    Pass, leg 1: Lake to Mine
-    from nm  to nm  top ft
-       0.00   0.97   1,800  ########################################
-    Highest: 1,800 ft.
-
-    """
-  CommandResult { stdout }
-}
+const valley_floor = """
+  from nm  to nm  top ft
+     0.00   0.97   1,800  ########################################
+  Highest: 1,800 ft.
+  """
 
 test "a distant tile costs only the splits of a larger root" with scenarios {
   in_the_valley(() => {
     options = "--routes routes --corridor 0.1 --out out.cut"
     expect run_command("valley.tile --budget 56 {options}")
-      == valley_profile("Wrote 56 of 56 bytes. Blocks: 10 (0 incomplete).", "0.10")
+      == printout("Wrote 56 of 56 bytes. Blocks: 10 (0 incomplete).", valley_floor)
     expect run_command("valley.tile far.tile --budget 80 {options}")
-      == valley_profile("Wrote 80 of 80 bytes. Blocks: 22 (12 incomplete).", "0.10")
+      == printout("Wrote 80 of 80 bytes. Blocks: 22 (12 incomplete).", valley_floor)
   })
 }
 
@@ -190,17 +178,15 @@ test "a tile is distant only if it's beyond the corridor by more than two cells"
   in_the_valley(() => {
     command = "valley.tile spire.tile --routes routes --budget 56 --corridor 0 --out out.cut"
     write_file("spire.tile", Sketch { west: 1100, south: 2100, rows: [[9012]] }.file())
-    expect run_command(command) == refused(
-      1,
-      "nothing was written: these routes need 80 bytes, and the budget is 56. "
-        + "Raise --budget, narrow --corridor or allow larger blocks with --detail. "
-        + "Or use --fit to find the least tolerance that fits.",
-    )
+    expect run_command(command) == over_budget(80, 56)
     expect read_file_bytes("out.cut") is none
 
     write_file("spire.tile", Sketch { west: 1100, south: 2101, rows: [[9016]] }.file())
-    expect run_command(command)
-      == valley_profile("Wrote 56 of 56 bytes. Blocks: 10 (0 incomplete).", "0.00")
+    expect run_command(command) == printout(
+      "Wrote 56 of 56 bytes. Blocks: 10 (0 incomplete).",
+      valley_floor,
+      corridor: "0.00",
+    )
   })
 }
 
@@ -449,44 +435,24 @@ test "two runs at once act as if one ran after the other" with scenarios {
 
 // ## Tolerances
 
-fn terraces_profile(summary: Str, tolerance: Str, rows: Str) -> CommandResult {
-  stdout = """
-    {summary}
-    Each row has the highest ground within 0.10 nm of that part of the leg.
-    Tolerance: {tolerance} ft. In the corridors, it raises no height by more than that.
-
-    Pass, leg 1: Lake to Mine
-    from nm  to nm  top ft
-    {rows}
-
-    """
-  CommandResult { stdout }
-}
-
-const west_merged = """
-     0.00   0.25   1,060  #####################################
-     0.25   0.50   1,100  #######################################
-     0.50   0.75   1,150  ########################################
-     0.75   0.83   1,150  ########################################
-  Highest: 1,150 ft.
-  """
-
 test "a tolerance merges a square whose heights differ by that much, and no more" with scenarios {
   on_the_terraces(() => {
-    refusal = cut_terraces("--budget 50 --tolerance 29")
-    expect refusal.exit_code == 1 and refusal.stdout == ""
-    expect refusal.stderr.contains("need 56 bytes") and read_file_bytes("out.cut") is none
-    expect refusal.stderr.contains("--fit in place of --tolerance")
+    hint = " Or use --fit in place of --tolerance, to find the least that fits."
+    expect cut_terraces("--budget 50 --tolerance 29") == over_budget(56, 50, hint)
+    expect read_file_bytes("out.cut") is none
 
     expect cut_terraces("--budget 50 --tolerance 30")
-      == terraces_profile("Wrote 50 of 50 bytes. Blocks: 7 (0 incomplete).", "30", west_merged)
+      == printout("Wrote 50 of 50 bytes. Blocks: 7 (0 incomplete).", west_merged, tolerance: "30")
   })
 }
 
 test "spare bytes don't split a level square" with scenarios {
   on_the_terraces(() => {
-    expect cut_terraces("--budget 64K --tolerance 50")
-      == terraces_profile("Wrote 56 of 64,000 bytes. Blocks: 10 (0 incomplete).", "50", west_merged)
+    expect cut_terraces("--budget 64K --tolerance 50") == printout(
+      "Wrote 56 of 64,000 bytes. Blocks: 10 (0 incomplete).",
+      west_merged,
+      tolerance: "50",
+    )
     expect saved_block(100, 1100) == (1024, 1150)
   })
 }
@@ -498,6 +464,7 @@ test "no tolerance merges measured ground with unmeasured" with scenarios {
   }
 
   rows = """
+    from nm  to nm  top ft
        0.00   0.25   1,060  #######################################
        0.25   0.50   1,100  ########################################
        0.50   0.75   1,100  ######################################## INCOMPLETE
@@ -507,7 +474,7 @@ test "no tolerance merges measured ground with unmeasured" with scenarios {
   on_the_terraces(() => {
     write_file("narrow.tile", narrow.file())
     expect cut_terraces("--budget 50 --tolerance 32000", "narrow.tile")
-      == terraces_profile("Wrote 50 of 50 bytes. Blocks: 7 (3 incomplete).", "32,000", rows)
+      == printout("Wrote 50 of 50 bytes. Blocks: 7 (3 incomplete).", rows, tolerance: "32,000")
   })
 }
 
@@ -529,18 +496,10 @@ test "a strip on any route keeps its true heights, and changes nothing without a
   })
 }
 
-const both_merged = """
-     0.00   0.25   1,060  ###############################
-     0.25   0.50   1,400  ########################################
-     0.50   0.75   1,400  ########################################
-     0.75   0.83   1,400  ########################################
-  Highest: 1,400 ft.
-  """
-
 test "a fit is the cut with the least tolerance that fits" with scenarios {
   on_the_terraces(() => {
     expect cut_terraces("--budget 49 --fit")
-      == terraces_profile("Wrote 44 of 49 bytes. Blocks: 4 (0 incomplete).", "300", both_merged)
+      == printout("Wrote 44 of 49 bytes. Blocks: 4 (0 incomplete).", both_merged, tolerance: "300")
     expect saved_block(100, 100) == (1024, 1060)
 
     for (budget, feet) in [(38, 1614), (44, 300), (50, 30), (55, 30), (56, 0), (1000, 0)] {
@@ -560,11 +519,8 @@ test "a fit that fails gives the bytes needed at the most that it may choose" wi
       (55, "--tolerance 0", 56),
       (37, "", 38),
     ] {
-      expect cut_terraces("--budget {budget} --fit {limit}") == refused(
-        1,
-        "nothing was written: these routes need {needed} bytes, and the budget is {budget}. "
-          + "Raise --budget, narrow --corridor or allow larger blocks with --detail.",
-      )
+      expect cut_terraces("--budget {budget} --fit {limit}")
+        == over_budget(needed, budget, hint: "")
     }
 
     expect read_file_bytes("out.cut") is none
@@ -573,6 +529,7 @@ test "a fit that fails gives the bytes needed at the most that it may choose" wi
 
 test "a fit never gives up a strip" with scenarios {
   rows = """
+    from nm  to nm  top ft
        0.00   0.25   1,040  ##############################
        0.25   0.50   1,400  ########################################
        0.50   0.75   1,400  ########################################
@@ -582,7 +539,7 @@ test "a fit never gives up a strip" with scenarios {
   on_the_terraces(() => {
     write_file("routes", "route Pass\nstrip 256 256 Lake\n1792 256 Mine\n")
     expect cut_terraces("--budget 50 --fit --tolerance 500")
-      == terraces_profile("Wrote 50 of 50 bytes. Blocks: 7 (0 incomplete).", "300", rows)
+      == printout("Wrote 50 of 50 bytes. Blocks: 7 (0 incomplete).", rows, tolerance: "300")
     expect saved_block(100, 100) == (512, 1030)
     expect cut_terraces("--budget 49 --fit").stderr.contains("need 50 bytes")
   })
@@ -593,7 +550,7 @@ test "a fit goes by the stored feet of the higher tile" with scenarios {
   on_the_terraces(() => {
     write_file("knoll.tile", knoll.file())
     expect cut_terraces("--budget 44 --fit", "terraces.tile knoll.tile")
-      == terraces_profile("Wrote 44 of 44 bytes. Blocks: 4 (0 incomplete).", "281", both_merged)
+      == printout("Wrote 44 of 44 bytes. Blocks: 4 (0 incomplete).", both_merged, tolerance: "281")
   })
 }
 
@@ -610,60 +567,37 @@ test "a second --fit is refused, but a tile may have that name" with scenarios {
 
 // ## The same chart
 
-const terraces_in_full = """
-  Wrote 68 of 1,000 bytes. Blocks: 16 (0 incomplete).
-  Each row has the highest ground within 0.10 nm of that part of the leg.
-
-  Pass, leg 1: Lake to Mine
-  from nm  to nm  top ft
-     0.00   0.25   1,040  #####################################
-     0.25   0.50   1,100  #######################################
-     0.50   0.75   1,150  ########################################
-     0.75   0.83   1,150  ########################################
-  Highest: 1,150 ft.
-
-  """
-
 test "a low tile underneath, or a tile that's named twice, changes nothing" with scenarios {
   on_the_terraces(() => {
     write_file("under.tile", Sketch { spacing: 2048, rows: [[114]] }.file())
     expect cut_terraces("--budget 1000", "under.tile terraces.tile terraces.tile")
-      == CommandResult { stdout: terraces_in_full }
+      == printout(wrote_every_cell, none_merged)
   })
 }
 
 test "the new chart replaces a damaged one" with scenarios {
   on_the_terraces(() => {
     write_file("out.cut", "CUT1\0\0")
-    expect cut_terraces("--budget 1000") == CommandResult { stdout: terraces_in_full }
+    expect cut_terraces("--budget 1000") == printout(wrote_every_cell, none_merged)
     expect read_file_bytes("out.cut")?.size == 68 and saved_block(100, 100) == (512, 1030)
   })
 }
 
 // ## Hiding low rows
 
-// Checks the exit code and the chart against those without --hide-below, and returns what's
-// printed.
-fn cut_hiding(feet: Int, options: Str = "--budget 1000", tile: Str = "terraces.tile") -> Text {
+// Cuts with --hide-below, and checks that the chart is the same as without it.
+fn cut_hiding(
+  feet: Int,
+  options: Str = "--budget 1000",
+  tile: Str = "terraces.tile",
+) -> CommandResult {
   expect cut_terraces(options, tile).exit_code == 0
   chart = read_file_bytes("out.cut")
   write_file("out.cut", old_chart)
 
   reply = cut_terraces("{options} --hide-below {feet}", tile)
-  expect reply.exit_code == 0 and reply.stderr == "" and read_file_bytes("out.cut") == chart
-  reply.stdout
-}
-
-fn high_stretches(feet: Str, first_leg: Str) -> Text {
-  """
-    Wrote 68 of 1,000 bytes. Blocks: 16 (0 incomplete).
-    Each row has the highest ground within 0.10 nm of that part of the leg.
-    Stretches that aren't listed are below {feet} ft.
-
-    Pass, leg 1: Lake to Mine
-    {first_leg}
-
-    """
+  expect read_file_bytes("out.cut") == chart
+  reply
 }
 
 test "a row at exactly --hide-below is printed, and a lower one isn't" with scenarios {
@@ -674,7 +608,9 @@ test "a row at exactly --hide-below is printed, and a lower one isn't" with scen
        0.75   0.83   1,150  ########################################
     Highest: 1,150 ft.
     """
-  on_the_terraces(() => { expect cut_hiding(1100) == high_stretches("1,100", rows) })
+  on_the_terraces(() => {
+    expect cut_hiding(1100) == printout(wrote_every_cell, rows, hide_below: "1,100")
+  })
 }
 
 test "nothing marks the gap that a hidden row leaves" with scenarios {
@@ -697,7 +633,8 @@ test "nothing marks the gap that a hidden row leaves" with scenarios {
     """
   on_the_terraces(() => {
     write_file("saddle.tile", saddle.file())
-    expect cut_hiding(1101, tile: "saddle.tile") == high_stretches("1,101", rows)
+    expect cut_hiding(1101, tile: "saddle.tile")
+      == printout(wrote_every_cell, rows, hide_below: "1,101")
   })
 }
 
@@ -720,36 +657,23 @@ test "a leg whose rows are all hidden has no headings" with scenarios {
     """
   on_the_terraces(() => {
     write_file("routes", "route Pass\n256 256 Lake\n1792 256 Mine\n1792 1792 Ridge\n")
-    expect cut_hiding(2000) == high_stretches("2,000", one_left)
-    expect cut_hiding(30_000) == high_stretches("30,000", none_left)
+    expect cut_hiding(2000) == printout(wrote_every_cell, one_left, hide_below: "2,000")
+    expect cut_hiding(30_000) == printout(wrote_every_cell, none_left, hide_below: "30,000")
   })
 }
 
 test "the height is given even if no row is hidden" with scenarios {
-  rows = """
-    from nm  to nm  top ft
-       0.00   0.25   1,040  #####################################
-       0.25   0.50   1,100  #######################################
-       0.50   0.75   1,150  ########################################
-       0.75   0.83   1,150  ########################################
-    Highest: 1,150 ft.
-    """
-  on_the_terraces(() => { expect cut_hiding(0) == high_stretches("0", rows) })
+  on_the_terraces(() => {
+    expect cut_hiding(0) == printout(wrote_every_cell, none_merged, hide_below: "0")
+  })
 }
 
 test "a tolerance can raise a row enough to be printed" with scenarios {
-  stdout = """
-    Wrote 50 of 50 bytes. Blocks: 7 (0 incomplete).
-    Each row has the highest ground within 0.10 nm of that part of the leg.
-    Tolerance: 30 ft. In the corridors, it raises no height by more than that.
-    Stretches that aren't listed are below 1,050 ft.
-
-    Pass, leg 1: Lake to Mine
-    from nm  to nm  top ft
-    {west_merged}
-
-    """
-  on_the_terraces(() => { expect cut_hiding(1050, "--budget 50 --fit") == stdout })
+  wrote = "Wrote 50 of 50 bytes. Blocks: 7 (0 incomplete)."
+  on_the_terraces(() => {
+    expect cut_hiding(1050, "--budget 50 --fit")
+      == printout(wrote, west_merged, tolerance: "30", hide_below: "1,050")
+  })
 }
 
 test "hiding rows doesn't help a chart to fit" with scenarios {

@@ -73,10 +73,76 @@ pub fn cut_terraces(options: Str, tile: Str = "terraces.tile") -> CommandResult 
   run_command("{tile} --routes routes --corridor 0.1 --step 0.25 --out out.cut {options}")
 }
 
+// The terraces' first line with --budget 1000, which has room for every cell.
+pub const wrote_every_cell = "Wrote 68 of 1,000 bytes. Blocks: 16 (0 incomplete)."
+
+// Their profile with every cell, then with the route's first quarter merged, and then with both.
+pub const none_merged = """
+  from nm  to nm  top ft
+     0.00   0.25   1,040  #####################################
+     0.25   0.50   1,100  #######################################
+     0.50   0.75   1,150  ########################################
+     0.75   0.83   1,150  ########################################
+  Highest: 1,150 ft.
+  """
+
+pub const west_merged = """
+  from nm  to nm  top ft
+     0.00   0.25   1,060  #####################################
+     0.25   0.50   1,100  #######################################
+     0.50   0.75   1,150  ########################################
+     0.75   0.83   1,150  ########################################
+  Highest: 1,150 ft.
+  """
+
+pub const both_merged = """
+  from nm  to nm  top ft
+     0.00   0.25   1,060  ###############################
+     0.25   0.50   1,400  ########################################
+     0.50   0.75   1,400  ########################################
+     0.75   0.83   1,400  ########################################
+  Highest: 1,400 ft.
+  """
+
 // ## What it prints and saves
+
+// A cut's output, for routes that begin with a leg from Lake to Mine. `profiles` is all that
+// follows that leg's title.
+pub fn printout(
+  first_line: Str,
+  profiles: Str,
+  corridor: Str = "0.10",
+  tolerance: Str? = none,
+  hide_below: Str? = none,
+) -> CommandResult {
+  var stdout = "{first_line}\n"
+  stdout.add("Each row has the highest ground within {corridor} nm of that part of the leg.\n")
+  if tolerance is some(feet) {
+    stdout.add("Tolerance: {feet} ft. In the corridors, it raises no height by more than that.\n")
+  }
+
+  if hide_below is some(feet) {
+    stdout.add("Stretches that aren't listed are below {feet} ft.\n")
+  }
+
+  stdout.add("\nPass, leg 1: Lake to Mine\n{profiles}\n")
+  CommandResult { stdout }
+}
 
 pub fn refused(exit_code: u8, message: Str) -> CommandResult {
   CommandResult { exit_code, stderr: "terrain-cut: {message}\n" }
+}
+
+pub fn over_budget(
+  needed: Int,
+  budget: Int,
+  hint: Str = " Or use --fit to find the least tolerance that fits.",
+) -> CommandResult {
+  refused(
+    1,
+    "nothing was written: these routes need {needed} bytes, and the budget is {budget}. "
+      + "Raise --budget, narrow --corridor or allow larger blocks with --detail.{hint}",
+  )
 }
 
 // What the pilot takes from a row's height and bar, or from a leg's last line.
