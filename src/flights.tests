@@ -41,6 +41,23 @@ fn random_offset(cell_count: Int, spacing: Int) -> Int {
   Sim.below(cell_count) * spacing + sim.one_of([0, Sim.below(spacing)])
 }
 
+// A file of routes, and all its legs in order.
+pub data FlightPlan { text: Text, legs: List<Track> }
+
+pub fn Region.random_plan(self) -> FlightPlan {
+  var text = "", legs = List<Track>()
+  for _ in 0..1 + Sim.below(3) {
+    waypoints = List.filled_by(2 + Sim.below(4), _ => @random_waypoint())
+    text.add("route R\n")
+    for i, point in waypoints {
+      text.add("{point.x} {point.y} W\n")
+      if i > 0 { legs.push(Track { from: waypoints[i - 1], to: point }) }
+    }
+  }
+
+  FlightPlan { text, legs }
+}
+
 // In meters, from nothing to more than the width of a tile.
 pub fn Region.random_reach(self) -> Int {
   sim.one_of([0, Sim.below(@scale), Sim.below(6) * @scale, Sim.below(50 * @scale)])

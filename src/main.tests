@@ -10,9 +10,9 @@ import ./fixtures { Sketch }
 import ./flights { Region, model_corridor, model_length, random_region }
 import ./heights { Ground }
 import ./scenes {
-  both_merged, cut_terraces, ground_shown, in_the_valley, none_merged, old_chart, on_the_terraces,
-  over_budget, printout, refused, saved_block, terraces, valley, west, west_merged, with_tool,
-  wrote_every_cell,
+  both_merged, cut_terraces, ground_shown, in_region, in_the_valley, none_merged, old_chart,
+  on_the_terraces, over_budget, printout, refused, saved_block, terraces, valley, west, west_merged,
+  with_tool, wrote_every_cell,
 }
 import ./tracks { Point, Track }
 
@@ -102,36 +102,22 @@ test "each route gets its detail, and a profile with its own legs and scale" wit
 test "no printed row or last line is lower, or better measured, than the tiles" (seed: u64)
     with scenarios {
   region = random_region(seed)
-  var routes_text = "", legs = List<Track>()
-  for _ in 0..1 + Sim.below(3) {
-    waypoints = List.filled_by(2 + Sim.below(4), _ => region.random_waypoint())
-    routes_text.add("route R\n")
-    for i, point in waypoints {
-      routes_text.add("{point.x} {point.y} W\n")
-      if i > 0 { legs.push(Track { from: waypoints[i - 1], to: point }) }
-    }
-  }
+  plan = region.random_plan()
 
   // The options are in hundredths of a nautical mile.
-  lengths = legs.map(leg => model_length(leg))
+  lengths = plan.legs.map(leg => model_length(leg))
   corridor = (F64(region.random_reach()) / 18.52).floor() / 100.0
   step = (lengths.sum() / 20.0 / 18.52 + 1.0).floor() / 100.0
-  var command = "-r routes -b 100K -o out --corridor {corridor} --step {step}"
+  options = "-b 100K -o out --corridor {corridor} --step {step}"
 
-  with_tool(() => {
-    write_file("routes", routes_text)
-    for i, sketch in region.sketches {
-      write_file("tile{i}", sketch.file())
-      command.add(" tile{i}")
-    }
-
+  in_region(region, plan, inputs => {
     // A blank line comes before each leg, and after the summary.
-    stdout = run_command(command).stdout
+    stdout = run_command("{inputs} {options}").stdout
     sections = stdout.split_text("\n\n").list()
-    expect sections.size == 1 + legs.size
+    expect sections.size == 1 + plan.legs.size
 
     patches = region.patches()
-    for i, leg in legs {
+    for i, leg in plan.legs {
       lines = sections[1 + i].lines()
       rows = lines[2..lines.size - 1]
       var flown = 0.0, whole = Ground {}
@@ -733,38 +719,23 @@ fn squeezed_lines(text: Str) -> List<Text> {
 test "--hide-below strikes out just the low, complete rows, and changes no chart" (seed: u64)
     with scenarios {
   region = random_region(seed)
-  var routes_text = "", longest = 0.0
-  for _ in 0..1 + Sim.below(3) {
-    waypoints = List.filled_by(2 + Sim.below(4), _ => region.random_waypoint())
-    routes_text.add("route R\n")
-    for i, point in waypoints {
-      routes_text.add("{point.x} {point.y} W\n")
-      if i > 0 {
-        longest = max(longest, model_length(Track { from: waypoints[i - 1], to: point }))
-      }
-    }
-  }
+  plan = region.random_plan()
 
+  longest = plan.legs.map(leg => model_length(leg)).max() else never
   step = (longest / 10.0 / 18.52 + 1.0).floor() / 100.0
   budget = sim.one_of([100, 100_000])
   leeway = sim.one_of(["", "--fit", "--tolerance 500"])
-  var command = "-r routes -b {budget} --corridor 0 --step {step} {leeway}"
+  options = "-b {budget} --corridor 0 --step {step} {leeway}"
 
-  with_tool(() => {
-    write_file("routes", routes_text)
-    for i, sketch in region.sketches {
-      write_file("tile{i}", sketch.file())
-      command.add(" tile{i}")
-    }
-
+  in_region(region, plan, inputs => {
     // Most of the heights to try are a row's own, or a foot above it.
-    plain = run_command("{command} -o plain")
+    plain = run_command("{inputs} {options} -o plain")
     tops = plain.stdout.lines()
       .filter(line => line.contains("#"))
       .filter_map(row => ground_shown(row).top)
     feet = sim.one_of([0, 30_000] + tops.map(top => top + Sim.below(2)))
 
-    reply = run_command("{command} -o hiding --hide-below {feet}")
+    reply = run_command("{inputs} {options} -o hiding --hide-below {feet}")
     expect read_file_bytes("hiding") == read_file_bytes("plain")
     if plain.exit_code == 1 {
       expect reply == plain

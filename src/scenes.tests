@@ -2,6 +2,7 @@
 // main, and ways to read what it prints and saves.
 import server/scenarios { CommandResult, read_file_bytes, run_command, write_file }
 import ./fixtures { Sketch, read_blocks }
+import ./flights { FlightPlan, Region }
 import ./heights { Ground }
 import ./main
 import ./tiles
@@ -103,6 +104,20 @@ pub const both_merged = """
      0.75   0.83   1,400  ########################################
   Highest: 1,400 ft.
   """
+
+// Gives the scene the words of a command line that name the region's tiles and the plan's routes.
+pub fn in_region(region: Region, plan: FlightPlan, scene: fn(Str)) {
+  with_tool(() => {
+    write_file("routes", plan.text)
+    var inputs = "-r routes"
+    for i, sketch in region.sketches {
+      write_file("tile{i}", sketch.file())
+      inputs.add(" tile{i}")
+    }
+
+    scene(inputs)
+  })
+}
 
 // ## What it prints and saves
 
