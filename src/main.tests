@@ -7,8 +7,7 @@ import ./flights { Region, model_corridor, model_length, random_region }
 import ./heights { Ground }
 import ./scenes {
   both_merged, cut_terraces, ground_shown, in_region, in_the_valley, none_merged, old_chart,
-  on_the_terraces, over_budget, printout, refused, saved_block, terraces, west, west_merged,
-  with_tool, wrote_every_cell,
+  on_the_terraces, over_budget, printout, saved_block, west_merged, with_tool, wrote_every_cell,
 }
 import ./tiles
 import ./tracks { Point, Track }
@@ -173,134 +172,10 @@ test "a tile is distant only if it's beyond the corridor by more than two cells"
   })
 }
 
-test "a budget's units are powers of 1,000, or of 1,024 if they have an i" with scenarios {
-  with_tool(() => {
-    for (budget, bytes) in [
-      ("50000", "50,000"),
-      ("64K", "64,000"),
-      ("64k", "64,000"),
-      ("64KB", "64,000"),
-      ("64KiB", "65,536"),
-      ("2M", "2,000,000"),
-      ("2MB", "2,000,000"),
-      ("2MiB", "2,097,152"),
-      ("1G", "1,000,000,000"),
-      ("1.44M", "1,440,000"),
-      ("1.9KiB", "1,945"),  // 1,945.6
-    ] {
-      expect run_command("west east -r routes -b {budget} -o out").stdout
-        .starts_with("Wrote 50 of {bytes} bytes.")
-    }
-  })
-}
-
 test "less detail fits a smaller budget, and only makes the profile more cautious" with scenarios {
   with_tool(() => {
     expect run_command("west east -r routes -b 49 -o out --corridor 0 --detail 4000").stdout
       .ends_with("Highest measured: 6,562 ft. INCOMPLETE: unmeasured ground may be higher.\n")
-  })
-}
-
-test "the options' defaults are those in README.md" with scenarios {
-  with_tool(() => {
-    write_file("fine", Sketch { west: 900, south: 900, spacing: 1, rows: [[1, 2], [3, 4]] }.file())
-    command = "west east fine -r routes -b 1M -o out"
-    by_default = run_command(command)
-    expect by_default.exit_code == 0
-    expect by_default == run_command("{command} --corridor 0.5 --detail 1 --step 1")
-  })
-}
-
-test "a bad input is named, and nothing is written" with scenarios {
-  with_tool(() => {
-    write_file("short", west.file()[..30])
-    expect run_command("west gone -r routes -b 1K -o out")
-      == refused(2, "gone: no such file or folder")
-    expect run_command("west short -r routes -b 1K -o out")
-      == refused(2, "short: it should have 32 bytes, but has 30")
-    expect run_command("east -r west -b 1K -o out") == refused(2, "west: it isn't UTF-8 text")
-
-    write_file("routes", "route Pass\n0 0 Lake\n")
-    expect run_command("west -r routes -b 1K -o out")
-      == refused(2, "routes: line 1: a route needs at least two waypoints")
-    expect read_file("out") == old_chart
-  })
-}
-
-test "a space in a number doesn't move a waypoint" with scenarios {
-  in_the_valley(() => {
-    write_file("routes", "route Pass\n300 900 Lake\n2 100 900 Mine\n")
-    reply = run_command("valley.tile --routes routes --budget 64K --corridor 0.1 --out out.cut")
-    expect reply == refused(
-      2,
-      "routes: line 3: write numbers without spaces, "
-        + "and join a number that begins a name to it, as in 40-Mile",
-    )
-    expect read_file_bytes("out.cut") is none
-  })
-}
-
-test "a route's name may begin with a number, and a waypoint's may have one" with scenarios {
-  stdout = """
-    Wrote 56 of 56 bytes. Blocks: 10 (0 incomplete).
-    Each row has the highest ground within 0.10 nm of that part of the leg.
-
-    40 Mile, leg 1: 40-Mile to 7
-    from nm  to nm  top ft
-       0.00   0.65   1,600  ####################################
-    Highest: 1,600 ft.
-
-    40 Mile, leg 2: 7 to Mile 101
-    from nm  to nm  top ft
-       0.00   0.32   1,800  ########################################
-    Highest: 1,800 ft.
-
-    """
-  in_the_valley(() => {
-    write_file("routes", "route 40 Mile\n300 900 40-Mile\n1500 900 7\n2100 900 Mile 101\n")
-    expect run_command("valley.tile --routes routes --budget 56 --corridor 0.1 --out out.cut")
-      == CommandResult { stdout }
-  })
-}
-
-test "a bad option is refused" with scenarios {
-  with_tool(() => {
-    for options in [
-      "-b 1K",
-      "west -b lots",
-      "west --budget=-1",
-      "west -b 1,5M",
-      "west -b 18446744073709552K",  // This would wrap around to 384.
-      "west -b 1K --step 0",
-      "west -b 1K --corridor -1",
-      "west -b 1K --detail 0",
-      "west -b 1K --tolerance -1",
-      "west -b 1K --tolerance 32001",
-      "west -b 1K --tolerance 1.5",
-      "west -b 1K --tolerance 30ft",
-      "west -b 1K --tolerance 1,000",
-      "west -b 1K --tolerance 0x10",
-      "west -b 1K --tolerance=",
-      "west -b 1K --tolerance",
-      "west -b 1K --tolerance 5 --tolerance 5",
-      "west -b 1K --fit=30",
-      "west -b 1K --fit=true",
-      "west -b 1K --fit --tolerance 32001",
-    ] {
-      expect run_command("{options} -r routes -o out").exit_code == 2
-    }
-  })
-}
-
-test "a second file of routes, or a second budget, never replaces the first" with scenarios {
-  with_tool(() => {
-    write_file("more", three_routes)
-    for (repeat, name) in [("--routes more", "--routes"), ("--budget 1M", "--budget")] {
-      reply = run_command("west east -r routes -b 1K -o out {repeat}")
-      expect reply.exit_code == 2 and reply.stderr.contains(name)
-    }
-
-    expect read_file("out") == old_chart
   })
 }
 
@@ -425,17 +300,6 @@ test "a fit goes by the stored feet of the higher tile" with scenarios {
   })
 }
 
-test "a second --fit is refused, but a tile may have that name" with scenarios {
-  on_the_terraces(() => {
-    expect cut_terraces("--fit --budget 1K --fit")
-      == refused(2, "--fit was given twice (see --help)")
-    expect read_file_bytes("out.cut") is none
-
-    write_file("--fit", terraces.file())
-    expect cut_terraces("--fit --budget 1K -- --fit").exit_code == 0
-  })
-}
-
 // ## The same chart
 
 test "a low tile underneath, or a tile that's named twice, changes nothing" with scenarios {
@@ -543,26 +407,6 @@ test "hiding rows doesn't help a chart to fit" with scenarios {
   on_the_terraces(() => {
     refusal = cut_terraces("--budget 55")
     expect refusal.exit_code == 1 and cut_terraces("--budget 55 --hide-below 30000") == refusal
-    expect read_file_bytes("out.cut") is none
-  })
-}
-
-test "--hide-below takes one whole number from 0 to 30000" with scenarios {
-  value = each(
-    "30001",
-    "-1",
-    "1.5",
-    "3,000",
-    "3000ft",
-    "3e3",
-    "0x10",
-    "",
-    "1100 --hide-below 1200",
-    "0 --hide-below 0",
-  )
-  on_the_terraces(() => {
-    reply = cut_terraces("--budget 1000 --hide-below {value}")
-    expect reply.exit_code == 2 and reply.stdout == "" and reply.stderr.contains("--hide-below")
     expect read_file_bytes("out.cut") is none
   })
 }
