@@ -85,6 +85,31 @@ test "a leg whose rows are all hidden has no headings" with scenarios {
   })
 }
 
+test "a route that leaves the tiles keeps its incomplete and unknown rows" with scenarios {
+  stdout = """
+    {wrote_every_cell}
+    Each row has the highest ground within 0.10 nm of that part of the leg.
+    Stretches that aren't listed are below 2,000 ft.
+
+    Pass, leg 1: Mine to Coast
+    from nm  to nm   top ft
+       0.25   0.50    1,150  ######################################## INCOMPLETE
+       0.50   0.75    1,150  ######################################## INCOMPLETE
+       0.75   1.00  unknown  ???????????????????????????????????????? INCOMPLETE
+    Highest measured: 1,150 ft. INCOMPLETE: unmeasured ground may be higher.
+
+    Pass, leg 2: Coast to Cape
+    from nm  to nm   top ft
+       0.00   0.24  unknown  ???????????????????????????????????????? INCOMPLETE
+    INCOMPLETE: none of this leg was measured.
+
+    """
+  on_the_terraces(() => {
+    write_file("routes", "route Pass\n1300 256 Mine\n3152 256 Coast\n3152 700 Cape\n")
+    expect cut_hiding(2000) == CommandResult { stdout }
+  })
+}
+
 test "the height is given even if no row is hidden" with scenarios {
   on_the_terraces(() => {
     expect cut_hiding(0) == printout(wrote_every_cell, none_merged, hide_below: "0")

@@ -3,8 +3,8 @@
 import server/scenarios { CommandResult, read_file, read_file_bytes, run_command, write_file }
 import ./fixtures { Sketch }
 import ./scenes {
-  cut_terraces, in_the_valley, none_merged, old_chart, on_the_terraces, over_budget, printout,
-  with_tool, wrote_every_cell,
+  both_merged, cut_terraces, in_the_valley, none_merged, old_chart, on_the_terraces, over_budget,
+  printout, with_tool, wrote_every_cell,
 }
 
 test "it writes the file and prints a profile" with scenarios {
@@ -90,6 +90,31 @@ test "each route gets its detail, and a profile with its own legs and scale" wit
   })
 }
 
+test "tiles in meters and in decimeters make one profile in feet" with scenarios {
+  meters = Sketch { spacing: 512, unit: :meters, rows: [[300, 381], [320, 336]] }
+  decimeters = Sketch {
+    west: 1024,
+    spacing: 512,
+    unit: :decimeters,
+    rows: [[3900, 4100], [4200, 4406]],
+  }
+
+  rows = """
+    from nm  to nm  top ft
+       0.00   0.25   1,250  ######################################
+       0.25   0.50   1,280  #######################################
+       0.50   0.75   1,346  ########################################
+       0.75   0.83   1,346  ########################################
+    Highest: 1,346 ft.
+    """
+  on_the_terraces(() => {
+    write_file("meters.tile", meters.file())
+    write_file("decimeters.tile", decimeters.file())
+    expect cut_terraces("--budget 1000", "meters.tile decimeters.tile")
+      == printout("Wrote 56 of 1,000 bytes. Blocks: 10 (2 incomplete).", rows)
+  })
+}
+
 // ## The budget
 
 test "one byte too few is refused, and leaves the old file alone" with scenarios {
@@ -104,6 +129,13 @@ test "less detail fits a smaller budget, and only makes the profile more cautiou
   with_tool(() => {
     expect run_command("west east -r routes -b 49 -o out --corridor 0 --detail 4000").stdout
       .ends_with("Highest measured: 6,562 ft. INCOMPLETE: unmeasured ground may be higher.\n")
+  })
+}
+
+test "spare bytes don't split a block that's as narrow as --detail" with scenarios {
+  on_the_terraces(() => {
+    expect cut_terraces("--budget 1000 --detail 1024")
+      == printout("Wrote 44 of 1,000 bytes. Blocks: 4 (0 incomplete).", both_merged)
   })
 }
 

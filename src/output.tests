@@ -6,7 +6,7 @@ import server/scenarios {
 }
 import ./scenes {
   cut_terraces, in_the_valley, none_merged, old_chart, on_the_terraces, printout, refused,
-  saved_block, valley, with_tool, wrote_every_cell,
+  run_changing_nothing, saved_block, terraces_options, valley, with_tool, wrote_every_cell,
 }
 
 // ## Refusals
@@ -21,6 +21,29 @@ test "the output never replaces an input" with scenarios {
       expect run_command("west east -r routes -b 1K -o ./{input}")
         == refused(2, "{input}: an input can't also be the output")
     }
+  })
+}
+
+test "an output that's the routes, or is in a missing folder, changes no file" with scenarios {
+  command = "terraces.tile {terraces_options} --budget 1000"
+  on_the_terraces(() => {
+    expect run_changing_nothing("{command} --out routes")
+      == refused(2, "routes: an input can't also be the output")
+    expect run_changing_nothing("{command} --out card/out.cut")
+      == refused(3, "card/out.cut: no such file or folder")
+  })
+}
+
+test "the inputs are taken in turn, and all come before what's in the output" with scenarios {
+  with_tool(() => {
+    write_file("fuel", "12 gallons")
+    expect run_command("gone -r routes -b 1K -o routes")
+      == refused(2, "routes: an input can't also be the output")
+    expect run_command("fuel -r routes -b 1K -o fuel")
+      == refused(2, "fuel: an input can't also be the output")
+    expect run_command("gone west -r routes -b 1K -o west")
+      == refused(2, "gone: no such file or folder")
+    expect run_command("gone -r routes -b 1K -o fuel") == refused(2, "gone: no such file or folder")
   })
 }
 

@@ -1,6 +1,6 @@
 // What the tests of the whole command share: some ground on a simulated machine that runs the real
 // main, and ways to read what it prints and saves.
-import server/scenarios { CommandResult, read_file_bytes, run_command, write_file }
+import server/scenarios { CommandResult, main_host, read_file_bytes, run_command, write_file }
 import ./fixtures { Sketch, read_blocks }
 import ./flights { FlightPlan, Region }
 import ./heights { Ground }
@@ -70,8 +70,10 @@ pub fn on_the_terraces(scene: fn()) {
   })
 }
 
+pub const terraces_options = "--routes routes --corridor 0.1 --step 0.25"
+
 pub fn cut_terraces(options: Str, tile: Str = "terraces.tile") -> CommandResult {
-  run_command("{tile} --routes routes --corridor 0.1 --step 0.25 --out out.cut {options}")
+  run_command("{tile} {terraces_options} --out out.cut {options}")
 }
 
 // The terraces' first line with --budget 1000, which has room for every cell.
@@ -164,6 +166,20 @@ pub fn over_budget(
 pub fn ground_shown(text: Str) -> Ground {
   numbers = text.words().filter_map(word => word.replace(",", "").to_int())
   Ground { top: numbers.first().map(feet => i16(feet)), is_incomplete: text.contains("INCOMPLETE") }
+}
+
+// Runs a command that has to leave every file as it was, and make none.
+pub fn run_changing_nothing(command: Str) -> CommandResult {
+  before = all_files()
+  reply = run_command(command)
+  expect not before.is_empty() and all_files() == before
+  reply
+}
+
+fn all_files() -> Map<Text, List<u8>> {
+  var files = Map<Text, List<u8>>()
+  main_host().edit_disk(disk => { files = disk.files })
+  files
 }
 
 // Returns the width and the height of the saved chart's block at this point.

@@ -89,6 +89,11 @@ expect_text err "/dev/null/: it's a folder"
 expect_exit 3 "$PROGRAM" tile -r routes -b 38 -o /dev/null/x
 expect_text err "/dev/null/x: it isn't a folder"
 
+# A budget that's too small comes before a name that can't be created.
+for name in /dev/fd/9 /dev/null/x; do
+  expect_exit 1 "$PROGRAM" tile -r routes -b 37 -o "$name" 9>&-
+done
+
 # What isn't a regular file isn't read.
 "$PROGRAM" tile --routes routes --budget 38 --out /dev/stderr 2>&1 >out | cmp - chart
 expect_exit 0 "$PROGRAM" tile --routes routes --budget 38 --out /dev/null
