@@ -4,7 +4,7 @@ import random
 import sim
 import ./areas { Area }
 import ./finest { blocks_in, finest_chart, gentle_sketches, model_is_level }
-import ./fixtures { Sketch, model_ground, random_sketches, read_blocks }
+import ./fixtures { Sketch, includes, model_ground, random_sketches, read_blocks, square_at }
 import ./flights { model_distance, model_length, random_region }
 import ./heights { Ground }
 import ./tracks { Point, Track }
@@ -59,8 +59,7 @@ test "in the corridor, a block is wider than a tile's cells only if they're all 
       whole = model_ground([sketches[i]], overlap)
       for x in overlap.west..overlap.east {
         for y in overlap.south..overlap.north {
-          expect model_ground([sketches[i]], Area { west: x, south: y, east: x + 1, north: y + 1 })
-            == whole
+          expect model_ground([sketches[i]], square_at(x, y, 1)) == whole
         }
       }
     }
@@ -78,8 +77,7 @@ test "in the corridor, a peak or a hole spreads by less than one of its own cell
   for (square, ground) in read_blocks(cut(sources, request).file) {
     for x in square.west..square.east {
       for y in square.south..square.north {
-        nearby = ground_within_a_cell(sketches, x, y)
-        expect nearby.merged(ground) == nearby
+        expect includes(ground_within_a_cell(sketches, x, y), ground)
       }
     }
   }
@@ -90,23 +88,15 @@ test "in the corridor, a peak or a hole spreads by less than one of its own cell
 fn ground_within_a_cell(sketches: [Sketch], x: Int, y: Int) -> Ground {
   var found = Ground {}, spacings_here = List<Int>()
   for sketch in sketches {
-    cells = around(x, y, sketch.spacing - 1).intersection(sketch.area())
+    margin = sketch.spacing - 1
+    cells = square_at(x - margin, y - margin, 1 + 2 * margin).intersection(sketch.area())
     found = found.merged(model_ground([sketch], cells))
-    if sketch.area().overlaps(around(x, y, 0)) { spacings_here.push(sketch.spacing) }
+    if sketch.area().overlaps(square_at(x, y, 1)) { spacings_here.push(sketch.spacing) }
   }
 
-  finest = spacings_here.min() else 1
-  has_gap = model_ground(sketches, around(x, y, finest - 1)).is_incomplete
-  found.merged(Ground { is_incomplete: has_gap })
-}
-
-fn around(x: Int, y: Int, margin: Int) -> Area {
-  Area {
-    west: i32(x - margin),
-    south: i32(y - margin),
-    east: i32(x + 1 + margin),
-    north: i32(y + 1 + margin),
-  }
+  least_margin = (spacings_here.min() else 1) - 1
+  nearest = square_at(x - least_margin, y - least_margin, 1 + 2 * least_margin)
+  found.merged(Ground { is_incomplete: model_ground(sketches, nearest).is_incomplete })
 }
 
 test "at any scale, every leg's whole corridor keeps its detail" (seed: u64) {
@@ -232,8 +222,7 @@ test "a distant tile's peaks and holes never spread into a corridor" (seed: u64)
       ground = node.block else continue
       if request.tracks[0].distance_to(node.area) > request.reach { continue }
 
-      most = model_ground(nearby, node.area)
-      expect most.merged(ground) == most
+      expect includes(model_ground(nearby, node.area), ground)
     }
   }
 }

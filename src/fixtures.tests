@@ -46,6 +46,15 @@ pub fn Sketch.area(self) -> Area {
   }
 }
 
+// (x, y) is its southwest corner.
+pub fn square_at(x: Int, y: Int, side: Int) -> Area {
+  Area { west: i32(x), south: i32(y), east: i32(x + side), north: i32(y + side) }
+}
+
+// Whether `whole` is at least as high as `part`, and is incomplete if `part` is. The claims say
+// this with `Ground.includes`, which a test can't run.
+pub fn includes(whole: Ground, part: Ground) -> Bool { whole.merged(part) == whole }
+
 // A few small tiles within 60 m of the origin, which often overlap, leave gaps and have holes.
 pub fn random_sketches(seed: u64) -> List<Sketch> {
   var rng = random.new(seed), sketches = List<Sketch>()

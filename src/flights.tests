@@ -2,7 +2,7 @@
 // shares none of the program's geometry.
 import sim
 import ./areas { Area, max_coordinate }
-import ./fixtures { Sketch, model_ground, random_sketches }
+import ./fixtures { Sketch, includes, model_ground, random_sketches, square_at }
 import ./heights { Ground }
 import ./tracks { Point, Track }
 
@@ -71,8 +71,7 @@ pub fn Region.patches(self) -> List<(Area, Ground)> {
   for column in 1..xs.size {
     for row in 1..ys.size {
       patch = Area { west: xs[column - 1], south: ys[row - 1], east: xs[column], north: ys[row] }
-      corner = Area { ..patch, east: patch.west + 1, north: patch.south + 1 }
-      patches.push((patch, model_ground(@sketches, corner)))
+      patches.push((patch, model_ground(@sketches, square_at(patch.west, patch.south, 1))))
     }
   }
 
@@ -98,7 +97,7 @@ pub fn model_corridor(
 ) -> Ground {
   var found = Ground {}
   for (area, ground) in patches {
-    if found.merged(ground) == found { continue }
+    if includes(found, ground) { continue }
 
     // The 10 microns keep this model's own rounding from leaving out ground that only just touches.
     if model_distance(leg, start, end, area) <= reach + 1e-5 { found = found.merged(ground) }

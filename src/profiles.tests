@@ -1,7 +1,7 @@
 import sim
 import ./areas { Area }
 import ./cutter
-import ./fixtures { Sketch, model_ground, random_sketches }
+import ./fixtures { Sketch, includes, model_ground, random_sketches, square_at }
 import ./flights { model_corridor, model_length, random_region }
 import ./planner { Request }
 import ./tracks { Point }
@@ -61,17 +61,11 @@ test "no stretch is lower, or better measured, than the tiles in its corridor" (
         bearing = F64(degrees).to_radians()
         x = from.x + flown * heading.sin() + reach * bearing.sin()
         y = from.y + flown * heading.cos() + reach * bearing.cos()
-        below = model_ground(sketches, square_meter_at(x, y))
-        expect stretch.ground.merged(below) == stretch.ground
+        below = square_at(x.floor().to_int() else never, y.floor().to_int() else never, 1)
+        expect includes(stretch.ground, model_ground(sketches, below))
       }
     }
   }
-}
-
-fn square_meter_at(x: F64, y: F64) -> Area {
-  west = i32(x.floor().to_int() else never)
-  south = i32(y.floor().to_int() else never)
-  Area { west, south, east: west + 1, north: south + 1 }
 }
 
 test "anywhere on the map, a stretch has all of its corridor, and no block outside it" (seed: u64) {
@@ -90,10 +84,10 @@ test "anywhere on the map, a stretch has all of its corridor, and no block outsi
     var flown = 0.0
     for Stretch { start, end, ground } in profile(chart, leg, reach, step) {
       expect start == flown and end - start <= step
-      expect ground.merged(model_corridor(patches, leg, start, end, reach)) == ground
+      expect includes(ground, model_corridor(patches, leg, start, end, reach))
 
       most = model_corridor(blocks + beyond(chart.bounds()), leg, start, end, reach + 0.001)
-      expect most.merged(ground) == most
+      expect includes(most, ground)
       flown = end
     }
 

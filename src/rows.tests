@@ -1,7 +1,7 @@
 // The rows that the command prints: where each begins and ends, and what ground it has.
 import random
 import server/scenarios { run_command, write_file }
-import ./fixtures { Sketch }
+import ./fixtures { Sketch, includes }
 import ./flights { Region, model_corridor, model_length, random_region }
 import ./heights { Ground }
 import ./scenes { ground_shown, in_region, on_the_terraces, with_tool }
@@ -36,7 +36,7 @@ test "no printed row or last line is lower, or better measured, than the tiles" 
         expect from == (flown / 1852.0).to_fixed(2) and to == (end / 1852.0).to_fixed(2)
 
         shown = ground_shown(rest)
-        expect shown.merged(model_corridor(patches, leg, flown, end, corridor * 1852.0)) == shown
+        expect includes(shown, model_corridor(patches, leg, flown, end, corridor * 1852.0))
         (flown, whole) = (end, whole.merged(shown))
       }
 

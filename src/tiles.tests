@@ -1,5 +1,5 @@
 import sim
-import ./fixtures { Sketch, model_ground, random_sketches }
+import ./fixtures { Sketch, model_ground, random_sketches, square_at }
 
 const small = Sketch {
   west: -30,
@@ -72,8 +72,4 @@ test "a square's parts all reach the lowest of their highest points, and no more
     expect sketch.tile().reaches_in_each(square_at(west, south, side), width, feet)
       == (feet <= least)
   }
-}
-
-fn square_at(x: Int, y: Int, side: Int) -> Area {
-  Area { west: i32(x), south: i32(y), east: i32(x + side), north: i32(y + side) }
 }
