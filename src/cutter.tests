@@ -131,14 +131,6 @@ fn hides_detail(square: Area, sketch: Sketch) -> Bool {
   square.width() > sketch.spacing and samples.size > 1
 }
 
-test "the order of the tiles doesn't matter" (seed: u64) {
-  sources = random_sketches(seed).map(sketch => sketch.tile())
-  var request = random_request()
-  request.budget = least_budget(sources, request) + 100
-
-  expect cut(sources, request).file == cut(sources.reversed(), request).file
-}
-
 test "any tile that's far away adds at most one split for each doubling of the root" (seed: u64) {
   sketches = random_sketches(seed)
   start = Point(sketches[0].west, sketches[0].south)
@@ -327,17 +319,26 @@ test "a fit is the cut with the least tolerance that fits, or is refused as the 
   }
 }
 
-test "with a tolerance or a fit too, neither the tiles' order nor a repeat changes the chart" (
+// ## The tiles' order
+
+test "neither the tiles' order nor a repeat changes the chart, with or without a tolerance or a fit" (
   seed: u64,
   spare: u8,
 ) {
-  sources = any_sources(seed) + any_sources(seed +% 1)
-  var request = tolerant_request()
-  request.tolerance = sim.one_of([request.tolerance, none])
-  request.should_fit = Sim.below(2) == 1
-  request.budget = least_budget(sources, request) + spare
+  var tolerant = tolerant_request()
+  tolerant.tolerance = sim.one_of([tolerant.tolerance, none])
+  tolerant.should_fit = Sim.below(2) == 1
 
-  var rng = random.new(seed), shuffled = sources + sources.filter(_ => Sim.below(3) == 1)
-  rng.shuffle(edit shuffled)
-  expect cut(shuffled, request).file == cut(sources, request).file
+  var rng = random.new(seed)
+  for (sources, asked) in [
+    (random_sketches(seed).map(sketch => sketch.tile()), random_request()),
+    (any_sources(seed) + any_sources(seed +% 1), tolerant),
+  ] {
+    request = Request { ..asked, budget: least_budget(sources, asked) + spare }
+    var shuffled = sources + sources.filter(_ => Sim.below(3) == 1)
+    rng.shuffle(edit shuffled)
+
+    file = cut(sources, request).file
+    expect cut(sources.reversed(), request).file == file and cut(shuffled, request).file == file
+  }
 }
