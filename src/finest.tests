@@ -1,4 +1,4 @@
-// A slow model of level squares, from the ticket's words. It looks at every block of the finest
+// A slow model of level squares, as README.md defines them. It looks at every block of the finest
 // chart, which it gets from a cut with an unlimited budget.
 import random
 import ./areas { Area }

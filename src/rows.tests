@@ -154,16 +154,16 @@ test "a leg's rows all show a length, unless it has only one, and have just thei
   var rng = random.new(seed)
   samples =
     List.filled_by(40, _ => if rng.below(12) == 0 { tiles.hole } else { i16(rng.below(900)) })
-  strip = Sketch { spacing: 5, rows: [samples] }
-  patches = Region { sketches: [strip], x: 0, y: 0, scale: 1 }.patches()
+  ribbon = Sketch { spacing: 5, rows: [samples] }
+  patches = Region { sketches: [ribbon], x: 0, y: 0, scale: 1 }.patches()
 
   with_tool(() => {
-    write_file("strip", strip.file())
+    write_file("ribbon", ribbon.file())
     for _ in 0..4 {
       (from, meters, step) = (rng.below(20), rng.below(200), 1 + rng.below(3))
       write_file("routes", "route R\n{from} 2 A\n{from + meters} 2 B\n")
       lines =
-        run_command("strip -r routes -b 1M -o out --corridor 0 --step 0.0{step}").stdout.lines()
+        run_command("ribbon -r routes -b 1M -o out --corridor 0 --step 0.0{step}").stdout.lines()
       rows = lines[5..lines.size - 1]
       marks = model_marks(meters, step)
       expect rows.size == marks.size - 1

@@ -1,7 +1,7 @@
 import sim
 import ./fixtures { Sketch, model_ground, random_sketches }
 
-fn strip(west: i32, east: i32) -> Area { Area { west, south: 0, east, north: 10 } }
+fn between(west: i32, east: i32) -> Area { Area { west, south: 0, east, north: 10 } }
 
 fn ground_in(sources: [Tile], area: Area) -> Ground { Site(sources, area).ground(sources) }
 
@@ -11,26 +11,26 @@ fn has_finer_detail(sources: [Tile], square: Area) -> Bool {
 
 test "one meter of a cell counts, but touching its edge doesn't" {
   sources = [Sketch { rows: [[1, 900, tiles.hole]] }.tile()]
-  expect ground_in(sources, strip(0, 10)) == Ground { top: 1 }
-  expect ground_in(sources, strip(0, 11)) == Ground { top: 900 }
-  expect ground_in(sources, strip(19, 21)) == Ground { top: 900, is_incomplete: true }
-  expect ground_in(sources, strip(20, 30)) == heights.unmeasured
+  expect ground_in(sources, between(0, 10)) == Ground { top: 1 }
+  expect ground_in(sources, between(0, 11)) == Ground { top: 900 }
+  expect ground_in(sources, between(19, 21)) == Ground { top: 900, is_incomplete: true }
+  expect ground_in(sources, between(20, 30)) == heights.unmeasured
 }
 
 test "a gap of one meter between tiles is unmeasured ground" {
   gap = each(0, 1)
   sources = [Sketch { rows: [[1]] }.tile(), Sketch { west: 10 + gap, rows: [[2]] }.tile()]
-  expect ground_in(sources, strip(0, 20)) == Ground { top: 2, is_incomplete: gap == 1 }
+  expect ground_in(sources, between(0, 20)) == Ground { top: 2, is_incomplete: gap == 1 }
 }
 
 test "overlapping tiles are compared in one unit" {
   sources = [Sketch { rows: [[300]] }.tile(), Sketch { unit: :meters, rows: [[100]] }.tile()]
-  expect ground_in(sources, strip(0, 10)) == Ground { top: 329 }
+  expect ground_in(sources, between(0, 10)) == Ground { top: 329 }
 }
 
 test "a hole stays incomplete under another tile" {
   sources = [Sketch { rows: [[tiles.hole]] }.tile(), Sketch { spacing: 90, rows: [[50]] }.tile()]
-  expect ground_in(sources, strip(0, 10)) == Ground { top: 50, is_incomplete: true }
+  expect ground_in(sources, between(0, 10)) == Ground { top: 50, is_incomplete: true }
 }
 
 test "matches a look at each square meter" (seed: u64) {
