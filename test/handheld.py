@@ -1,17 +1,12 @@
-#!/usr/bin/env python3
-"""Cuts the demo with the built program, and reads the file as a device would, from FORMATS.md."""
-import os
+#!/usr/bin/env -S python3 -B
+"""Reads the built program's charts as a device would, from FORMATS.md: one of the demo, and one
+with a distant tile."""
 import pathlib
 import random
 import struct
-import subprocess
-import sys
 import zlib
 
-DEMO = pathlib.Path(__file__).resolve().parent.parent / "demo"
-sys.dont_write_bytecode = True
-sys.path.insert(0, str(DEMO))
-from make_tiles import FEET, write_tile
+from support import DEMO, FEET, cut, write_demo, write_tile
 
 MICRONS = [1_000_000, 100_000, 304_800]
 
@@ -49,30 +44,30 @@ def check_tile(chart, tile):
             assert feet * 304_800 >= height * MICRONS[unit], (x, y)
 
 
+def check_demo():
+    tiles = ["east.tile", "pass.tile", "west.tile"]
+    _, chart = cut(tiles, "--budget 256K", routes=DEMO / "routes.txt")
+    assert 256_000 - 14 < len(chart) <= 256_000  # One more split would take at most 14 bytes.
+    assert chart[-4:] == struct.pack("<I", zlib.crc32(chart[:-4]))
+    for tile in tiles:
+        check_tile(chart, pathlib.Path(tile).read_bytes())
+
+    # The slope beside each waypoint has the detail of its own tile, and a far corner is merged.
+    assert look_up(chart, 9_000, 11_800)[2] == 30
+    assert look_up(chart, 18_000, 9_800)[2] == 15
+    assert look_up(chart, 28_000, 6_200)[2] == 60
+    assert look_up(chart, 500, 500)[2] >= 240
+
+
+def check_distant_tile():
+    """The west tile needs 77,990 bytes. A distant 1 m tile doubles the root twice, for two splits."""
+    write_tile("far.tile", FEET, 1, 100_000, 100_000, [[9020]])
+    _, chart = cut(["west.tile", "far.tile"], "--budget 78002", routes=DEMO / "routes.txt")
+    assert look_up(chart, 9_000, 11_800)[2] == 30
+    assert look_up(chart, 100_000, 100_000)[:2] == (9020, True)
+
+
 random.seed(1)
-subprocess.run([sys.executable, DEMO / "make_tiles.py", "."], check=True)
-tiles = sorted(pathlib.Path().glob("*.tile"))
-options = ["--routes", DEMO / "routes.txt", "--budget", "256K", "--out", "chart"]
-subprocess.run([os.environ["PROGRAM"], *tiles, *options], check=True, stdout=subprocess.DEVNULL)
-
-chart = pathlib.Path("chart").read_bytes()
-assert 256_000 - 14 < len(chart) <= 256_000  # One more split would take at most 14 bytes.
-assert chart[-4:] == struct.pack("<I", zlib.crc32(chart[:-4]))
-for tile in tiles:
-    check_tile(chart, tile.read_bytes())
-
-# The slope beside each waypoint has the detail of its own tile, and a far corner is merged.
-assert look_up(chart, 9_000, 11_800)[2] == 30
-assert look_up(chart, 18_000, 9_800)[2] == 15
-assert look_up(chart, 28_000, 6_200)[2] == 60
-assert look_up(chart, 500, 500)[2] >= 240
-
-# The west tile needs 77,990 bytes. A distant 1 m tile doubles the root twice, which adds two splits.
-write_tile("far.tile", FEET, 1, 100_000, 100_000, [[9020]])
-options = ["--routes", DEMO / "routes.txt", "--budget", "78002", "--out", "chart"]
-command = [os.environ["PROGRAM"], "west.tile", "far.tile", *options]
-subprocess.run(command, check=True, stdout=subprocess.DEVNULL)
-
-chart = pathlib.Path("chart").read_bytes()
-assert look_up(chart, 9_000, 11_800)[2] == 30
-assert look_up(chart, 100_000, 100_000)[:2] == (9020, True)
+write_demo(pathlib.Path())
+check_demo()
+check_distant_tile()

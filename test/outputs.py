@@ -1,21 +1,15 @@
-#!/usr/bin/env python3
+#!/usr/bin/env -S python3 -B
 """However the output is named, it ends up as just the new chart, or nothing is saved to it."""
 import itertools
 import os
 import pathlib
-import resource
-import subprocess
-import sys
 
-sys.dont_write_bytecode = True
-sys.path.insert(0, str(pathlib.Path(__file__).resolve().parent.parent / "demo"))
-from make_tiles import FEET, write_tile
+from support import FEET, cut, run, write_route, write_tile
 
 write_tile("tile", FEET, 30, 0, 0, [[row * column for column in range(64)] for row in range(64)])
-pathlib.Path("routes").write_text("route R\n100 100 A\n200 100 B\n")
-COMMAND = '"$PROGRAM" tile -r routes -b 4000 --corridor 0 -o'
-subprocess.run(f"{COMMAND} new", shell=True, check=True, stdout=subprocess.DEVNULL)
-NEW = pathlib.Path("new").read_bytes()
+write_route([(100, 100), (200, 100)])
+OPTIONS = "-b 4000 --corridor 0"
+_, NEW = cut(["tile"], OPTIONS)
 CHART = pathlib.Path("c.cut")
 LINKS = itertools.count()
 
@@ -34,20 +28,14 @@ def spellings(path):
     yield from [os.path.relpath(path), link_to(path), f"{link_to('/' + top)}/{rest}"]
 
 
-def cut(name, redirection, old, size_limit):
+def save_as(name, redirection, old, size_limit):
     """Returns the exit code, what was printed, and what the file then holds."""
     CHART.unlink(missing_ok=True)
     if old is not None:
         CHART.write_bytes(old)
 
-    run = subprocess.run(
-        f'exec {COMMAND} "$NAME" {redirection}',
-        shell=True,
-        env={**os.environ, "NAME": name},
-        capture_output=True,
-        preexec_fn=lambda: size_limit and resource.setrlimit(resource.RLIMIT_FSIZE, [size_limit] * 2),
-    )
-    return run.returncode, run.stdout, CHART.read_bytes() if CHART.exists() else None
+    done = run(["tile", "-r", "routes", *OPTIONS.split(), "-o", name], redirection, size_limit)
+    return done.exit_code, done.stdout, CHART.read_bytes() if CHART.exists() else None
 
 
 def is_untouched(now, old, redirection):
@@ -71,7 +59,7 @@ for path, redirection in WAYS:
     # A redirection to the file needs it to be there, or makes it.
     olds = [b"", b"CUT1" + b"\xff" * 5000] + ([] if "c.cut" in redirection else [None])
     for name, old, size_limit in itertools.product(spellings(path), olds, [None, 2048]):
-        code, printed, now = cut(name, redirection, old, size_limit)
+        code, printed, now = save_as(name, redirection, old, size_limit)
         if code == 0:
             is_right = now == NEW
         else:

@@ -1,14 +1,8 @@
-#!/usr/bin/env python3
+#!/usr/bin/env -S python3 -B
 """Tiles that overlap take little longer than tiles that don't, in any order."""
-import os
-import pathlib
 import random
-import subprocess
-import sys
 
-sys.dont_write_bytecode = True
-sys.path.insert(0, str(pathlib.Path(__file__).resolve().parent.parent / "demo"))
-from make_tiles import FEET, write_tile
+from support import FEET, cut, write_route, write_tile
 
 
 def write_set(name, spacing, rows):
@@ -20,19 +14,13 @@ def write_set(name, spacing, rows):
     return names
 
 
-def cut(tiles, options):
-    """Returns the seconds of work in the quicker of two runs, and the chart."""
-    times = []
-    for _ in range(2):
-        before = sum(os.times()[2:4])
-        command = [os.environ["PROGRAM"], *tiles, "-r", "routes", "-o", "chart", *options.split()]
-        subprocess.run(command, check=True, stdout=subprocess.DEVNULL)
-        times.append(sum(os.times()[2:4]) - before)
-
-    return min(times), pathlib.Path("chart").read_bytes()
+def quicker_of_two(tiles, options):
+    """Returns the seconds of work in the quicker run, and the chart."""
+    (first, _), (second, chart) = cut(tiles, options), cut(tiles, options)
+    return min(first.cpu_seconds, second.cpu_seconds), chart
 
 
-pathlib.Path("routes").write_text("route R\n5000 5000 A\n55000 55000 B\n")
+write_route([(5000, 5000), (55_000, 55_000)])
 fine = write_set("fine", 30, [[500 + row * column % 997 for column in range(40)] for row in range(40)])
 
 # These are lower everywhere, so they change no chart.
@@ -44,8 +32,8 @@ shuffled = random.Random(1).sample([*by_place, "under"], len(by_place) + 1)
 
 slow = []
 for options in ["-b 1M --tolerance 20", "-b 1M", "-b 64K --fit"]:
-    fine_alone, expected = cut(fine, options)
-    in_order, chart = cut(by_place, options)
+    fine_alone, expected = quicker_of_two(fine, options)
+    in_order, chart = quicker_of_two(by_place, options)
     assert chart == expected, options
 
     for name, tiles, quick in [
@@ -55,7 +43,7 @@ for options in ["-b 1M --tolerance 20", "-b 1M", "-b 64K --fit"]:
         ("one set twice", fine + fine, in_order),
         ("all of them shuffled", shuffled, in_order),
     ]:
-        seconds, chart = cut(tiles, options)
+        seconds, chart = quicker_of_two(tiles, options)
         assert chart == expected, (name, options)
         if seconds > 3 * quick + 0.1:
             slow.append(f"{name}, {options}: {seconds:.2f} s against {quick:.2f} s")
