@@ -46,6 +46,8 @@ def run(arguments, redirection="", size_limit=None):
 
 def cut(tiles, options, routes="routes"):
     """Makes a cut that has to succeed, and returns its run and its chart."""
-    done = run([*tiles, "-r", routes, "-o", "chart", *options.split()])
+    chart = pathlib.Path("chart")
+    chart.unlink(missing_ok=True)  # An earlier cut's mustn't pass for this one's.
+    done = run([*tiles, "-r", routes, "-o", chart, *options.split()])
     assert done.exit_code == 0, (options, done.stderr)
-    return done, pathlib.Path("chart").read_bytes()
+    return done, chart.read_bytes()
