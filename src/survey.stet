@@ -102,13 +102,13 @@ fn Site.has_finer_detail(self, sources: [Tile]) -> Bool {
   for i in @nearby.value {
     tile = sources[i]
     if tile.spacing >= @area.width() { continue }
-    if not tile.is_level_in(@area) { return true }
+    if not tile.is_all_alike_in(@area) { return true }
     if not tile.area.encloses(@area) { has_tile_edge = true }
   }
 
   if not has_tile_edge { return false }
 
-  // Those tiles are level, but where one ends, a gap or any other tile may show, however coarse.
+  // Each of those is all alike, but where one ends, a gap or another tile may show, however coarse.
   whole = @ground(sources)
   @nearby.any(i => sources[i].ground_in(@area) != whole)
 }

@@ -154,7 +154,7 @@ pub spec fn Tile.is_respected_by(self, ground: Ground, x: Int, y: Int) -> Bool {
 }
 
 // Whether the cells that `area` overlaps all have one height, or are all holes.
-pub fn Tile.is_level_in(self, area: Area) -> Bool {
+pub fn Tile.is_all_alike_in(self, area: Area) -> Bool {
   require @area.overlaps(area)
 
   cells = @cells_under(area)

@@ -3,7 +3,7 @@ import ./areas { Area }
 
 // Rounding errors are under a micron anywhere on the map. Allowing a millimeter for them means that
 // ground at the very edge of a corridor counts as inside it.
-const tolerance = 0.001
+const millimeter = 0.001
 const micron = 1e-6
 
 pub data Point { x: F64, y: F64 }
@@ -91,7 +91,7 @@ fn Track.side_of(self, point: Point) -> F64 {
 }
 
 // Whether ground at this distance from a track is in a corridor that extends `reach` all around it.
-pub fn is_in_corridor(distance: F64, reach: F64) -> Bool { distance <= reach + tolerance }
+pub fn is_in_corridor(distance: F64, reach: F64) -> Bool { distance <= reach + millimeter }
 
 // Whether a distance is over the limit by more than a rounding error. A millimeter would be too
 // much here, since a point that's 1,200 m east and 1 m north is only 0.4 mm beyond 1,200 m.
