@@ -12,7 +12,7 @@ pub type Tolerance = Int where 0 <= it <= max_tolerance
 // The range of some blocks: what they all have in common, and all of them merged.
 pub data Relief { lowest: Ground, highest: Ground }
 
-// Merging this with a relief leaves that as it was.
+// Merging this with a relief leaves that as it was. It's level at any tolerance.
 pub const no_blocks = Relief {
   lowest: Ground { top: heights.highest_feet, is_incomplete: true },
   highest: Ground {},
@@ -37,7 +37,9 @@ pub fn Relief.spread(self) -> Tolerance? {
     }
   }
 
-  if @lowest.is_incomplete != @highest.is_incomplete { return none }
+  // Some of the blocks are incomplete, and some aren't.
+  if @highest.is_incomplete and not @lowest.is_incomplete { return none }
+
   highest = @highest.top else return 0
   highest - try @lowest.top
 }
@@ -60,7 +62,7 @@ pub fn is_level(site: Site, sources: [Tile], detail: Int, tolerance: Tolerance) 
 // Adds the finest chart's blocks in one of its squares, but may stop once they're too uneven to be
 // level at `most`.
 pub fn Relief.add_blocks(edit self, site: Site, sources: [Tile], detail: Int, most: Tolerance) {
-  if self != no_blocks and not @is_level(most) { return }
+  if not @is_level(most) { return }
 
   self = @merged(Relief(site.ground(sources)))
   @search(site, @floor_of(site, sources), sources, detail, most)

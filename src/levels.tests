@@ -37,6 +37,10 @@ test "blocks are level only if they're alike in being incomplete, and in having 
   expect spread_of([void]) == 0
 }
 
+test "no blocks at all are level, so a search can start from them" {
+  expect no_blocks.spread() == 0
+}
+
 test "the search agrees with a look at every block of the finest chart" (seed: u64) {
   for sketches in [random_sketches(seed), gentle_sketches(seed)] {
     sources = sketches.map(sketch => sketch.tile())
