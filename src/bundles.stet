@@ -49,3 +49,11 @@ pub fn Bundle.distance_to(self, area: Area, limit: F64 = F64.infinity()) -> F64 
 
   nearest
 }
+
+// Whether every track is more than `limit` meters from the area.
+pub fn Bundle.is_beyond(self, area: Area, limit: F64) -> Bool {
+  // The search skips whatever is past its horizon, and returns the horizon if that's everything. So
+  // that has to count as beyond the limit, and a meter is far more than any rounding error.
+  horizon = limit + 1.0
+  tracks.is_beyond(@distance_to(area, horizon), limit)
+}

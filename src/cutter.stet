@@ -1,12 +1,14 @@
 // The whole job, from tiles to the bytes of a file, and the promises that are made about them.
 import ./chart_file
 import ./charts { Chart }
+import ./corridors { Corridors }
 import ./fitting
 import ./handheld
 import ./levels { Tolerance }
 import ./planner { OverBudget, Request }
 import ./tiles { Tile }
 
+// `tolerance` is the one that was used, which for a fit may be less than the pilot allowed.
 pub data Cut { chart: Chart, file: List<u8>, tolerance: Tolerance? }
 
 pub fn cut(sources: [Tile], request: Request) -> Cut fails OverBudget {
@@ -30,13 +32,19 @@ pub fn cut(sources: [Tile], request: Request) -> Cut fails OverBudget {
   bounds = planner.bounds_around(sources, grid)
 
   // A distant tile may have finer cells than the grid, but gets no smaller blocks.
-  var on_grid = Request { ..request, detail: max(request.detail, grid.spacing) }
-  if request.should_fit {
-    on_grid.tolerance = fitting.least_tolerance(sources, bounds, on_grid)
+  detail = max(request.detail, grid.spacing)
+  corridors = Corridors(request.tracks, request.strips, request.reach, detail)
+
+  tolerance: Tolerance? = if request.should_fit {
+    most = request.tolerance else levels.max_tolerance
+    fitting.least_tolerance(sources, bounds, corridors, most, request.budget)
+  } else {
+    request.tolerance
   }
 
-  chart = Chart(sources, bounds, planner.choose_splits(sources, bounds, on_grid))
+  splits = planner.choose_splits(sources, bounds, corridors, tolerance, request.budget)
+  chart = Chart(sources, bounds, splits)
   file = chart_file.encode(chart)
   proof chart_file.lookups_are_safe(file, chart, sources)
-  Cut { chart, file, tolerance: on_grid.tolerance }
+  Cut { chart, file, tolerance }
 }

@@ -2,6 +2,7 @@
 import ./areas { Area }
 import ./bundles { Bundle }
 import ./chart_file
+import ./corridors { Corridors }
 import ./levels { Tolerance }
 import ./survey { Site }
 import ./tiles { Tile }
@@ -12,8 +13,8 @@ pub data Request {
   reach: F64,                    // how far the corridor extends from each track, in meters
   detail: Int,                   // a block that's no wider than this many meters is fine enough
   budget: Int,                   // in bytes
-  tolerance: Tolerance? = none,  // with one, a level square is never split
-  should_fit: Bool = false,      // use the least tolerance that fits, up to any that's given
+  tolerance: Tolerance? = none,  // what the pilot allows: with one, no level square is split
+  should_fit: Bool = false,      // use the least tolerance that fits, up to any that's allowed
   strips: List<Point> = [],      // within `reach` of these, the tolerance is 0
 }
 
@@ -30,8 +31,7 @@ pub fn grid_tile(sources: [Tile], request: Request) -> read Tile {
   limit = request.reach + F64(margin)
   legs = Bundle(request.tracks)
   sources.min_by(tile => {
-    // The search can skip any leg that's plainly beyond the limit.
-    is_distant = tracks.is_beyond(legs.distance_to(tile.area, limit + 1.0), limit)
+    is_distant = legs.is_beyond(tile.area, limit)
 
     // The position breaks ties, so that the order of the tiles doesn't matter.
     (is_distant, tile.spacing, tile.area.west, tile.area.south)
@@ -70,37 +70,36 @@ fn extent_of(sources: [Tile]) -> Area {
 
 // Returns the squares to split: all that have detail to show in a corridor, and then as many others
 // as the budget has room for.
-pub fn choose_splits(sources: [Tile], bounds: Area, request: Request) -> Set<Area>
-    fails OverBudget {
-  require not request.tracks.is_empty()
-  claim if succeeds { chart_file.size_for(result.size) <= request.budget }
+pub fn choose_splits(
+  sources: [Tile],
+  bounds: Area,
+  corridors: Corridors,
+  tolerance: Tolerance?,
+  budget: Int,
+) -> Set<Area> fails OverBudget {
+  claim if succeeds { chart_file.size_for(result.size) <= budget }
 
-  var splits = Set<Area>(), queue = Queue { legs: Bundle(request.tracks), strips: Strips(request) }
-  queue.offer(Site(sources, bounds), sources, request)
+  var splits = Set<Area>(), queue = Queue {}
+  queue.offer(Site(sources, bounds), sources, corridors, tolerance)
   while queue.in_corridor.pop() is some(site) {
     splits.add(site.area)
-    for quarter in site.quarters(sources) { queue.offer(quarter, sources, request) }
+    for quarter in site.quarters(sources) { queue.offer(quarter, sources, corridors, tolerance) }
   }
 
   needed = chart_file.size_for(splits.size)
-  if needed > request.budget { fail OverBudget { needed } }
+  if needed > budget { fail OverBudget { needed } }
 
-  while chart_file.size_for(splits.size + 1) <= request.budget {
+  while chart_file.size_for(splits.size + 1) <= budget {
     Outlying { site, .. } = queue.outlying.pop(is_more_urgent) else break
     splits.add(site.area)
-    for quarter in site.quarters(sources) { queue.offer(quarter, sources, request) }
+    for quarter in site.quarters(sources) { queue.offer(quarter, sources, corridors, tolerance) }
   }
 
   splits
 }
 
 // The squares that are worth splitting, and haven't been split yet.
-type Queue {
-  legs: Bundle,
-  strips: Strips,
-  in_corridor: List<Site> = [],
-  outlying: Heap<Outlying> = Heap(),
-}
+type Queue { in_corridor: List<Site> = [], outlying: Heap<Outlying> = Heap() }
 
 // `remoteness` is how many of its own widths the square is from a corridor. Splitting the least
 // remote first makes blocks grow in proportion to their distance.
@@ -108,32 +107,18 @@ data Outlying { site: Site, remoteness: F64 }
 
 fn is_more_urgent(a: Outlying, b: Outlying) -> Bool { a.remoteness < b.remoteness }
 
-fn Queue.offer(edit self, site: Site, sources: [Tile], request: Request) {
-  if not site.is_split_in_finest(sources, request.detail) { return }
-  if request.tolerance is some(feet) {
-    tolerance = @strips.tolerance_in(site.area, feet)
-    if levels.is_level(site, sources, request.detail, tolerance) { return }
+fn Queue.offer(
+  edit self,
+  site: Site,
+  sources: [Tile],
+  corridors: Corridors,
+  tolerance: Tolerance?,
+) {
+  match corridors.split_for(site, sources, tolerance) {
+    :not_useful => {}
+    :required => @in_corridor.push(site)
+    :optional(gap) => {
+      @outlying.push(Outlying { site, remoteness: gap / F64(site.area.width()) }, is_more_urgent)
+    }
   }
-
-  square = site.area
-  distance = @legs.distance_to(square)
-  if tracks.is_in_corridor(distance, request.reach) {
-    @in_corridor.push(site)
-  } else {
-    remoteness = (distance - request.reach) / F64(square.width())
-    @outlying.push(Outlying { site, remoteness }, is_more_urgent)
-  }
-}
-
-// The circles where the pilot lands, and wants the true heights.
-pub type Strips { centers: Bundle?, radius: F64 }
-
-pub fn Strips.new(request: Request) -> Strips {
-  points = request.strips.map(strip => Track { from: strip, to: strip })
-  Strips { centers: if points.is_empty() { none } else { Bundle(points) }, radius: request.reach }
-}
-
-pub fn Strips.tolerance_in(self, square: Area, elsewhere: Tolerance) -> Tolerance {
-  centers = @centers else return elsewhere
-  if tracks.is_beyond(centers.distance_to(square, @radius + 1.0), @radius) { elsewhere } else { 0 }
 }

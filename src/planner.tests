@@ -17,7 +17,9 @@ fn along_the_south(budget: Int, detail: Int = 1) -> Request {
 // Returns the widths of the blocks on the slope's west edge, from south to north.
 fn block_widths(request: Request) -> List<Int> {
   tile = slope()
-  chart = Chart([tile], tile.area, choose_splits([tile], tile.area, request))
+  corridors = Corridors(request.tracks, request.strips, request.reach, request.detail)
+  splits = choose_splits([tile], tile.area, corridors, request.tolerance, request.budget)
+  chart = Chart([tile], tile.area, splits)
   blocks = chart.nodes.filter(node => not node.is_split() and node.area.west == 0)
   blocks.sorted_by(node => node.area.south).map(node => node.area.width())
 }
@@ -78,8 +80,8 @@ test "a square that touches a strip's circle keeps its heights, and one just bey
   // The last is half a millimeter beyond the circle.
   for (x, y, split_count) in [(5, 5, 1), (-926, 0, 1), (946, 20, 1), (-927, 0, 0), (-926, -1, 0)] {
     strip = Point(at + x, at + y)
-    tracks = [Track { from: strip, to: Point(at, at) }]
-    request = Request { tracks, reach: 926.0, detail: 1, budget: 99, tolerance: 3, strips: [strip] }
-    expect choose_splits([tile], tile.area, request).size == split_count
+    leg = Track { from: strip, to: Point(at, at) }
+    corridors = Corridors([leg], [strip], reach: 926.0, detail: 1)
+    expect choose_splits([tile], tile.area, corridors, tolerance: 3, budget: 99).size == split_count
   }
 }
