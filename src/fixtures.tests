@@ -46,6 +46,11 @@ pub fn Sketch.area(self) -> Area {
   }
 }
 
+// The same heights, with every distance from the origin multiplied.
+pub fn Sketch.scaled(self, scale: Int) -> Sketch {
+  Sketch { ..self, west: @west * scale, south: @south * scale, spacing: @spacing * scale }
+}
+
 // (x, y) is its southwest corner.
 pub fn square_at(x: Int, y: Int, side: Int) -> Area {
   Area { west: i32(x), south: i32(y), east: i32(x + side), north: i32(y + side) }

@@ -14,11 +14,9 @@ pub fn random_region(seed: u64) -> Region {
   limit = max_coordinate - 60 * scale
   x = sim.one_of([0, -limit, limit, Sim.below(2 * limit) - limit])
   y = sim.one_of([0, -limit, limit, Sim.below(2 * limit) - limit])
-  sketches = random_sketches(seed).map(sketch => Sketch {
-    ..sketch,
-    west: x + sketch.west * scale,
-    south: y + sketch.south * scale,
-    spacing: sketch.spacing * scale,
+  sketches = random_sketches(seed).map(sketch => {
+    scaled = sketch.scaled(scale)
+    Sketch { ..scaled, west: x + scaled.west, south: y + scaled.south }
   })
 
   Region { sketches, x, y, scale }

@@ -61,16 +61,16 @@ pub fn of_route(chart: Chart, route: Route, reach: F64, step: F64) -> List<List<
 
   claim every stretches in result { not ends_with_no_length(stretches) }
 
-  route.legs().map(leg => joined_profile(chart, leg.track(), reach, step))
+  route.legs().map(leg => profile(chart, leg.track(), reach, step))
 }
 
 // Whether the last of several stretches would show the same distance at both ends.
-fn ends_with_no_length(stretches: [Stretch]) -> Bool {
+spec fn ends_with_no_length(stretches: [Stretch]) -> Bool {
   stretches is [.., _, last] and miles(last.start) == miles(last.end)
 }
 
-// Like `profile`, but a last stretch that would show no length is part of the one before.
-fn joined_profile(chart: Chart, track: Track, reach: F64, step: F64) -> List<Stretch> {
+// Returns a stretch for each of the leg's rows.
+fn profile(chart: Chart, track: Track, reach: F64, step: F64) -> List<Stretch> {
   claim not ends_with_no_length(result)
   claim every sources: List<Tile> {
     if chart.is_safe_for(sources) and chart.encloses(sources) {
@@ -78,50 +78,26 @@ fn joined_profile(chart: Chart, track: Track, reach: F64, step: F64) -> List<Str
     }
   }
 
-  var stretches = profile(chart, track, reach, step)
-  while ends_with_no_length(stretches) {
-    end = (stretches.pop() else never).end
-    start = (stretches.pop() else never).start
-    part = track.between(start, end)
-    stretches.push(Stretch { start, end, ground: ground_near(chart, part, reach) })
-  }
-
-  stretches
+  marks = marks_along(track.length(), step)
+  List.filled_by(marks.size - 1, i => {
+    (start, end) = (marks[i], marks[i + 1])
+    Stretch { start, end, ground: ground_near(chart, track.between(start, end), reach) }
+  })
 }
 
-// Divides the track into stretches of `step` meters, of which the last may be shorter.
-pub fn profile(chart: Chart, track: Track, reach: F64, step: F64) -> List<Stretch> {
-  require step > 0.0, track.length() >= 0.0
-  claim every sources: List<Tile> {
-    if chart.is_safe_for(sources) and chart.encloses(sources) {
-      is_safe(result, sources, track, reach)
-    }
-  }
+// Returns where each stretch begins, every `step` meters, and then where the last one ends.
+fn marks_along(length: F64, step: F64) -> List<F64> {
+  require step > 0.0, length >= 0.0
+  claim result.size >= 2 and result[0] == 0.0 and result[result.size - 1] == length
+  claim every mark in result { mark <= length }
+  claim result.size == 2 or miles(result[result.size - 2]) != miles(length)
 
-  length = track.length()
-  if length == 0.0 {
-    return [Stretch { start: 0.0, end: 0.0, ground: ground_near(chart, track, reach) }]
-  }
+  var starts: List<F64> = [0.0]
+  while F64(starts.size) * step < length { starts.push(F64(starts.size) * step) }
 
-  var stretches = List<Stretch>(), start = 0.0
-  while start < length {
-    invariant start <= length
-    invariant if stretches.is_empty() { start == 0.0 } else { runs_up_to(stretches, start) }
-    invariant every sources: List<Tile> {
-      if chart.is_safe_for(sources) and chart.encloses(sources) {
-        every stretch in stretches {
-          is_safe_along(stretch.ground, sources, track.between(stretch.start, stretch.end), reach)
-        }
-      }
-    }
-
-    end = min(F64(stretches.size + 1) * step, length)
-    part = track.between(start, end)
-    stretches.push(Stretch { start, end, ground: ground_near(chart, part, reach) })
-    start = end
-  }
-
-  stretches
+  // A last stretch that would show no length is part of the one before.
+  while starts is [.., _, last] and miles(last) == miles(length) { _ = starts.pop() }
+  starts + [length]
 }
 
 fn ground_near(chart: Chart, track: Track, reach: F64) -> Ground {
