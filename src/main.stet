@@ -1,16 +1,15 @@
 // The command itself: its options, its files and its exit codes.
 import cli
 import io
-import settings
 import system
 import ./chart_file
+import ./command_line { Options }
 import ./cutter { Cut }
-import ./distances { NauticalMiles, to_meters }
+import ./distances { to_meters }
 import ./handheld
-import ./levels { Tolerance }
 import ./planner { Request }
 import ./profiles
-import ./report { Cutoff }
+import ./report
 import ./routes { Route }
 import ./tile_format
 import ./tiles { Tile }
@@ -27,63 +26,10 @@ claim before run(options) {
   any cli.read<Options>(_, _, _, _, _) returned given { identical(given, options) }
 }
 
-// Shrinks elevation tiles into one file for a small device, keeping detail near your routes and
-// never lowering any ground. Prints a height profile for each leg. A waypoint's line may begin with
-// the word strip, and then the tolerance is 0 within the corridor's reach of it.
-data Options {
-  tiles: TileFiles,
-  routes: cli.File,          // the routes to keep detail along
-  budget: Budget,            // the most that the file may take, such as 50000, 64K (64,000) or 2MiB
-  out: cli.File,             // the file to write
-  corridor: Corridor = 0.5,  // keep full detail this many nautical miles around each leg
-  detail: Detail = 1,        // don't split a block that's this many meters wide, or less
-  tolerance: Tolerance?,     // merge ground whose heights differ by at most this many feet
-  fit: Bool,                 // use the least tolerance that fits the budget, up to any --tolerance
-  step: Step = 1.0,          // nautical miles for each row of a profile
-  hide_below: Cutoff?,       // leave out rows lower than this many feet, unless they're incomplete
-}
-
-Options is cli.Cli {
-  tiles as "TILE",
-  routes as "-r --routes FILE",
-  budget as "-b --budget BYTES",
-  out as "-o --out FILE",
-  corridor as "--corridor NM",
-  detail as "--detail METERS",
-  tolerance as "--tolerance FEET",
-  step as "--step NM",
-  hide_below as "--hide-below FEET"
-}
-
-type TileFiles = List<cli.File> where it.size > 0
-type Corridor = NauticalMiles where it >= 0, "can't be negative"
-type Detail = Int where it >= 1, "must be at least 1"
-type Step = NauticalMiles where it > 0, "must be more than 0"
-
-data Budget { bytes: Int }
-
-Budget is Shown {
-  fn text(self) -> Text { "{@bytes}" }
-}
-
-Budget is FromText {
-  misfit = "must be a size, such as 50000, 64K or 2MiB"
-
-  // A K is the smaller of its two meanings, so that the file fits whichever the pilot meant.
-  fn read(text: Str) -> Budget? {
-    Budget { bytes: try settings.SizeBase.decimal.parse_size(text) }
-  }
-}
-
 type Failure = over_budget(needed: Int, budget: Int) | bad_input(Text) | write_failed(Text)
 
 fn main() -> u8 {
-  // Otherwise a second --routes would quietly replace the first, whose routes would get no detail.
-  options = cli.read<Options>("terrain-cut", reject_repeats: true) catch e { return cli.report(e) }
-  if is_repeated("--fit") {
-    return cli.report(cli.invalid("terrain-cut", "--fit was given twice"))
-  }
-
+  options = command_line.read_options() catch e { return cli.report(e) }
   run(options) catch failure {
     return match failure {
       :over_budget(needed, budget) => report_error(1, refusal(needed, budget) + fit_hint(options))
@@ -93,13 +39,6 @@ fn main() -> u8 {
   }
 
   0
-}
-
-// `reject_repeats` lets a flag through. Whatever follows `--` is a tile's name.
-fn is_repeated(flag: Str) -> Bool {
-  words = Env.args()
-  end = words.find_where(word => word == "--") else words.size
-  words[..end].count(word => word == flag) > 1
 }
 
 fn run(options: Options) {

@@ -1,15 +1,13 @@
 // Lays out profiles for the pilot, in feet and nautical miles.
 import printf
 import unicode
+import ./command_line { Cutoff }
 import ./distances { miles }
 import ./heights { Ground }
 import ./profiles { Stretch }
 import ./routes { Route }
 
 const bar_width = 40
-
-// A height in feet, below which the pilot doesn't want to read about the ground.
-pub type Cutoff = Int where 0 <= it <= 30_000
 
 // Takes a profile for each leg. Their bars share one scale, so that the legs can be compared.
 pub fn describe_route(
