@@ -7,7 +7,7 @@ import ./command_line { Options }
 import ./cutter { Cut }
 import ./distances { to_meters }
 import ./handheld
-import ./planner { Request }
+import ./planner { OverBudget, Request }
 import ./profiles
 import ./report
 import ./routes { Route }
@@ -26,13 +26,13 @@ claim before run(options) {
   any cli.read<Options>(_, _, _, _, _) returned given { identical(given, options) }
 }
 
-type Failure = over_budget(needed: Int, budget: Int) | bad_input(Text) | write_failed(Text)
+type Failure = over_budget(OverBudget) | bad_input(Text) | write_failed(Text)
 
 fn main() -> u8 {
   options = command_line.read_options() catch e { return cli.report(e) }
   run(options) catch failure {
     return match failure {
-      :over_budget(needed, budget) => report_error(1, refusal(needed, budget) + fit_hint(options))
+      :over_budget(shortfall) => report_error(1, report.describe_shortfall(shortfall, options))
       :bad_input(message) => report_error(2, message)
       :write_failed(message) => report_error(3, message)
     }
@@ -45,7 +45,7 @@ fn run(options: Options) {
   claim before write_chart(_, _, request) { request.budget == options.budget.bytes }
   claim before io.save(path, _, _) { path == options.out.path() }
   claim if succeeds { io.save returned _ }
-  claim if fails Failure.over_budget(_, _) or fails Failure.bad_input(_) { io.save never called }
+  claim if fails Failure.over_budget(_) or fails Failure.bad_input(_) { io.save never called }
 
   // No input is ever replaced.
   claim before io.save(saved, _, _) {
@@ -137,14 +137,14 @@ fn run(options: Options) {
 
   cut = write_chart(out, sources, request)
 
-  var output = summary(cut, options)
+  var output = report.describe_cut(cut, options)
   for route in flights {
     leg_profiles = profiles.of_route(cut.chart, route, request.reach, to_meters(options.step))
     output.add(report.describe_route(route, leg_profiles, options.hide_below))
   }
 
   io.with_stdout(add => add(output)) catch e {
-    fail Failure.write_failed("the file was written, but the profiles couldn't be printed: {e}")
+    fail Failure.write_failed(report.describe_lost_profiles(e))
   }
 }
 
@@ -174,7 +174,7 @@ fn write_chart(out: Path, sources: [Tile], request: Request) -> Cut {
 
   cut = cutter.cut(sources, request) catch e {
     check_replaceable(out)  // A larger budget wouldn't mend this, so it's said first.
-    fail Failure.over_budget(e.needed, request.budget)
+    fail Failure.over_budget(e)
   }
 
   check_replaceable(out)
@@ -284,39 +284,6 @@ fn is_output(path: Path, out: Path) -> Bool {
 }
 
 fn standard_output() -> Path { "/dev/stdout" }
-
-fn summary(cut: Cut, options: Options) -> Text {
-  block_count = cut.chart.nodes.count(node => not node.is_split())
-  incomplete_count =
-    cut.chart.nodes.count(node => node.block is some(ground) and ground.is_incomplete)
-  "Wrote {cut.file.size.with_commas()} of {options.budget.bytes.with_commas()} bytes. "
-    + "Blocks: {block_count.with_commas()} ({incomplete_count.with_commas()} incomplete).\n"
-    + "Each row has the highest ground within {options.corridor} nm of that part of the leg.\n"
-    + (cut.tolerance.map(feet => tolerance_line(feet)) else "")
-    + (options.hide_below.map(feet => cutoff_line(feet)) else "")
-}
-
-fn tolerance_line(feet: Int) -> Text {
-  "Tolerance: {feet.with_commas()} ft. In the corridors, it raises no height by more than that.\n"
-}
-
-fn cutoff_line(feet: Int) -> Text {
-  "Stretches that aren't listed are below {feet.with_commas()} ft.\n"
-}
-
-fn refusal(needed: Int, budget: Int) -> Text {
-  "nothing was written: these routes need {needed} bytes, and the budget is {budget}. "
-    + "Raise --budget, narrow --corridor or allow larger blocks with --detail."
-}
-
-fn fit_hint(options: Options) -> Str {
-  if options.fit { return "" }
-  if options.tolerance is none {
-    return " Or use --fit to find the least tolerance that fits."
-  }
-
-  " Or use --fit in place of --tolerance, to find the least that fits."
-}
 
 fn report_error(exit_code: u8, message: Str) -> u8 {
   io.report(exit_code, "terrain-cut: {system.unquoted_line(message)}")

@@ -1,13 +1,53 @@
-// Lays out profiles for the pilot, in feet and nautical miles.
+// What the pilot reads about a cut: its summary and its profiles, in feet and nautical miles, or
+// why it didn't fit.
+import io
 import printf
 import unicode
-import ./command_line { Cutoff }
+import ./command_line { Cutoff, Options }
+import ./cutter { Cut }
 import ./distances { miles }
 import ./heights { Ground }
+import ./planner { OverBudget }
 import ./profiles { Stretch }
 import ./routes { Route }
 
 const bar_width = 40
+
+pub fn describe_shortfall(shortfall: OverBudget, options: Options) -> Text {
+  hint = match (options.fit, options.tolerance) {
+    (true, _) => ""
+    (false, none) => " Or use --fit to find the least tolerance that fits."
+    (false, some(_)) => " Or use --fit in place of --tolerance, to find the least that fits."
+  }
+
+  "nothing was written: these routes need {shortfall.needed} bytes, "
+    + "and the budget is {options.budget.bytes}. "
+    + "Raise --budget, narrow --corridor or allow larger blocks with --detail.{hint}"
+}
+
+pub fn describe_lost_profiles(cause: io.Error) -> Text {
+  "the file was written, but the profiles couldn't be printed: {cause}"
+}
+
+// The lines that come before the profiles.
+pub fn describe_cut(cut: Cut, options: Options) -> Text {
+  block_count = cut.chart.nodes.count(node => not node.is_split())
+  incomplete_count =
+    cut.chart.nodes.count(node => node.block is some(ground) and ground.is_incomplete)
+  "Wrote {cut.file.size.with_commas()} of {options.budget.bytes.with_commas()} bytes. "
+    + "Blocks: {block_count.with_commas()} ({incomplete_count.with_commas()} incomplete).\n"
+    + "Each row has the highest ground within {options.corridor} nm of that part of the leg.\n"
+    + (cut.tolerance.map(feet => tolerance_line(feet)) else "")
+    + (options.hide_below.map(feet => cutoff_line(feet)) else "")
+}
+
+fn tolerance_line(feet: Int) -> Text {
+  "Tolerance: {feet.with_commas()} ft. In the corridors, it raises no height by more than that.\n"
+}
+
+fn cutoff_line(feet: Int) -> Text {
+  "Stretches that aren't listed are below {feet.with_commas()} ft.\n"
+}
 
 // Takes a profile for each leg. Their bars share one scale, so that the legs can be compared.
 pub fn describe_route(
