@@ -31,8 +31,13 @@ pub type Split =
   | required       // it's in a corridor
   | optional(F64)  // it's this many meters outside them, so only spare bytes may go to it
 
-// With no tolerance, this follows the finest chart.
-pub fn Corridors.split_for(self, site: Site, sources: [Tile], tolerance: Tolerance?) -> Split {
+// With no tolerance, this follows the finest chart. It's inline because every square is put to it.
+pub inline fn Corridors.split_for(
+  self,
+  site: Site,
+  sources: [Tile],
+  tolerance: Tolerance?,
+) -> Split {
   if not site.is_split_in_finest(sources, @detail) { return :not_useful }
   if tolerance is some(feet)
       and levels.is_level(site, sources, @detail, @tolerance_in(site.area, feet)) {
