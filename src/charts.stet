@@ -60,11 +60,15 @@ pub fn Chart.new(sources: [Tile], bounds: Area, take splits: Set<Area>) -> Chart
     invariant every queued in sites { queued.misses_no_tile(sources) }
     invariant split_count + splits.size == (old splits).size
     invariant split_count == nodes.count(node => node.is_split())
+
+    // Each node counts the splits before it, which is how its quarters are found.
     invariant every i in 0..nodes.size {
       nodes[i].splits_before == nodes[..i].count(node => node.is_split())
     }
 
     invariant every i, node in nodes { node.area == sites[i].area and i < node.first_quarter() }
+
+    // The blocks so far are safe.
     invariant every node in nodes {
       if node.block is some(ground) { survey.is_safe_in(ground, sources, node.area) }
     }
