@@ -78,26 +78,28 @@ fn profile(chart: Chart, track: Track, reach: F64, step: F64) -> List<Stretch> {
     }
   }
 
-  marks = marks_along(track.length(), step)
-  List.filled_by(marks.size - 1, i => {
-    (start, end) = (marks[i], marks[i + 1])
+  length = track.length()
+  count = stretch_count(length, step)
+  List.filled_by(count, i => {
+    start = if i == 0 { 0.0 } else { F64(i) * step }
+    end = if i + 1 == count { length } else { F64(i + 1) * step }
     Stretch { start, end, ground: ground_near(chart, track.between(start, end), reach) }
   })
 }
 
-// Returns where each stretch begins, every `step` meters, and then where the last one ends.
-fn marks_along(length: F64, step: F64) -> List<F64> {
+// A stretch begins every `step` meters, and the last one runs to the leg's end.
+fn stretch_count(length: F64, step: F64) -> Int {
   require step > 0.0, length >= 0.0
-  claim result.size >= 2 and result[0] == 0.0 and result[result.size - 1] == length
-  claim every mark in result { mark <= length }
-  claim result.size == 2 or miles(result[result.size - 2]) != miles(length)
+  claim result >= 1
+  claim every i in 1..result { F64(i) * step < length }
+  claim result == 1 or miles(F64(result - 1) * step) != miles(length)
 
-  var starts: List<F64> = [0.0]
-  while F64(starts.size) * step < length { starts.push(F64(starts.size) * step) }
+  var count = 1
+  while F64(count) * step < length { count += 1 }
 
   // A last stretch that would show no length is part of the one before.
-  while starts is [.., _, last] and miles(last) == miles(length) { _ = starts.pop() }
-  starts + [length]
+  while count > 1 and miles(F64(count - 1) * step) == miles(length) { count -= 1 }
+  count
 }
 
 fn ground_near(chart: Chart, track: Track, reach: F64) -> Ground {
